@@ -1,0 +1,28 @@
+// Small layouts for tests.
+import ./layout { Cell, Disk, Group, Layout }
+
+// A disk is written as "attic:sda A B", with its blocks after its name. A group is written as
+// "P A B", with its parity first.
+pub fn layout_of(disk_lines: [Str], group_lines: [Str]) -> Layout {
+  var disks = List<Disk>(), cells = List<Cell>()
+  for line in disk_lines {
+    words = words_of(line)
+    disk = disk_named(words[0])
+    disks.push(disk)
+    for label in words[1..] { cells.push(Cell { disk, label }) }
+  }
+
+  groups = group_lines.map(line => {
+    words = words_of(line)
+    Group { parity: words[0], members: words[1..] }
+  })
+
+  Layout.new(disks, cells, groups)
+}
+
+pub fn disk_named(full_name: Str) -> Disk {
+  (machine, some(name)) = full_name.cut(':') else panic("a disk is written as machine:name")
+  Disk { machine, name }
+}
+
+fn words_of(line: Str) -> List<Text> { line.words().map(word => "{word}") }
