@@ -21,7 +21,15 @@ pub type Layout {
   pub readonly disks: List<Disk>,
   pub readonly cells: List<Cell>,
   pub readonly groups: List<Group>,
+  cells_by_label: Index,
+  groups_by_label: Index,
 }
+  claim every label: Label, at: Size {
+    @cells_by_label.positions(label).has(at) == (at < @cells.size and @cells[at].label == label)
+  }
+  claim every label: Label, at: Size {
+    @groups_by_label.positions(label).has(at) == (at < @groups.size and @groups[at].has(label))
+  }
 
 pub fn Layout.new(
   take disks: List<Disk>,
@@ -30,8 +38,18 @@ pub fn Layout.new(
 ) -> Layout {
   claim result.disks == old disks and result.cells == old cells and result.groups == old groups
 
-  Layout { disks, cells, groups }
+  var cells_by_label = Index {}, groups_by_label = Index {}
+  for at, cell in cells { cells_by_label.add([cell.label], at) }
+  for at, group in groups { groups_by_label.add(group.labels(), at) }
+
+  Layout { disks, cells, groups, cells_by_label, groups_by_label }
 }
+
+// Returns positions in `cells`.
+pub fn Layout.copies_of(self, label: Label) -> [Size] { @cells_by_label.positions(label) }
+
+// Returns positions in `groups`.
+pub fn Layout.groups_with(self, label: Label) -> [Size] { @groups_by_label.positions(label) }
 
 pub spec fn Layout.is_data(self, label: Label) -> Bool {
   @cells.any(cell => cell.label == label) and not @groups.any(group => group.parity == label)
@@ -43,4 +61,19 @@ pub fn Layout.data_blocks(self) -> Set<Label> {
 
   drawn = Set.of(@cells.map(cell => cell.label))
   drawn.difference(Set.of(@groups.map(group => group.parity)))
+}
+
+type Index { by_label: Map<Label, List<Size>> = Map() }
+
+fn Index.positions(self, label: Label) -> [Size] {
+  if @by_label.get(label) is some(found) { found[..] } else { [] }
+}
+
+fn Index.add(edit self, labels: [Label], position: Size) {
+  claim every label: Label, at: Size {
+    @positions(label).has(at)
+      == ((old self).positions(label).has(at) or (labels.has(label) and at == position))
+  }
+
+  for label in labels { @by_label.get_or_insert(label, []).push(position) }
 }
