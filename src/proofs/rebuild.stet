@@ -1,0 +1,31 @@
+// Terms and lemmas that only the proofs in rebuild.stet need.
+part of rebuild
+
+// The steps so far are in a valid order, and `readable` has a flag for each cell that says where
+// they've got to.
+spec fn is_progress(layout: Layout, failure: Failure, steps: [Step], readable: [Bool]) -> Bool {
+  is_valid_order(layout, failure, steps)
+    and readable.size == layout.cells.size
+    and every cell in 0..readable.size {
+      readable[cell] == is_readable(layout, failure, steps, cell)
+    }
+}
+
+spec fn are_readable(readable: [Bool], cells: [Size]) -> Bool {
+  every cell in cells { cell < readable.size and readable[cell] }
+}
+
+spec fn is_possible(layout: Layout, readable: [Bool], step: Step) -> Bool {
+  has_enough_sources(layout, step) and are_readable(readable, step.sources)
+}
+
+spec fn has_readable_copy(layout: Layout, readable: [Bool], label: Label) -> Bool {
+  any cell in 0..layout.cells.size {
+    layout.cells[cell].label == label and readable.get(cell) == true
+  }
+}
+
+proof fn one_more_step(layout: Layout, failure: Failure, steps: [Step], step: Step) {
+  require is_valid_order(layout, failure, steps), can_follow(layout, failure, steps, step)
+  claim is_valid_order(layout, failure, steps + [step])
+}
