@@ -85,6 +85,28 @@ pub fn recover(layout: Layout, failure: Failure) -> Recovery {
   }
 }
 
+// Nothing is given up for lost that some other valid order would have brought back.
+pub proof fn no_order_saves_more(layout: Layout, failure: Failure, other: [Step], label: Label) {
+  require is_valid_order(layout, failure, other), is_known(layout, failure, other, label)
+  claim not recover(layout, failure).lost.has(label)
+
+  finished_order_covers(layout, failure, recover(layout, failure).steps, other)
+}
+
+// Once a step has used a group, all of that group's blocks are known. So its parity can't go on to
+// restore a second unknown in a later step.
+pub proof fn parity_restores_one_unknown(
+  layout: Layout,
+  failure: Failure,
+  steps: [Step],
+  first: Size,
+  later: Size,
+) {
+  require is_valid_order(layout, failure, steps), first < later < steps.size
+  require steps[first].method is :parity(_) and steps[later].method == steps[first].method
+  claim is_known(layout, failure, steps[..later], layout.cells[steps[later].target].label)
+}
+
 // Tries each missing cell once, and returns whether any was restored.
 fn restore_round(
   layout: Layout,

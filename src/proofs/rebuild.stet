@@ -29,3 +29,16 @@ proof fn one_more_step(layout: Layout, failure: Failure, steps: [Step], step: St
   require is_valid_order(layout, failure, steps), can_follow(layout, failure, steps, step)
   claim is_valid_order(layout, failure, steps + [step])
 }
+
+proof fn finished_order_covers(layout: Layout, failure: Failure, finished: [Step], other: [Step]) {
+  require every step: Step { not can_follow(layout, failure, finished, step) }
+  require is_valid_order(layout, failure, other)
+  claim every cell: Int {
+    if is_readable(layout, failure, other, cell) { is_readable(layout, failure, finished, cell) }
+  }
+
+  if other.last() is some(last) {
+    finished_order_covers(layout, failure, finished, other[..other.size - 1])
+    prove not can_follow(layout, failure, finished, last)
+  }
+}
