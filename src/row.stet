@@ -1,0 +1,65 @@
+// Cuts one line of a drawing at its walls.
+import unicode
+import ./mistake { Mistake }
+
+// The text between two walls. Walls are placed by screen column, so that what lines up for the
+// person drawing lines up here too.
+pub data Span { left: Int, right: Int, text: Text }
+
+// Spans that are blank or only hold a border are left out.
+pub data Row { line: Int, spans: List<Span> }
+
+pub fn Row.parse(line: Int, text: Str) -> Row {
+  if text.trim_end().has('\t') {
+    fail Mistake(line, "use spaces in the drawing, since a tab has no fixed width")
+  }
+
+  symbols = unicode.graphemes(text).list()
+  var spans = List<Span>(), content = "", column = 0
+  var last_wall: Int? = none
+  for at, symbol in symbols {
+    if is_wall(symbols, at) {
+      if not is_border(content) {
+        left = last_wall else fail outside_walls(line, content)
+        spans.push(Span { left, right: column, text: unicode.trim(content) })
+      }
+
+      last_wall = column
+      content.clear()
+    } else {
+      content.add(symbol)
+    }
+
+    column += unicode.display_width(symbol)
+  }
+
+  if not is_border(content) { fail outside_walls(line, content) }
+  Row { line, spans }
+}
+
+// Whether a line that begins with this character belongs to a drawing.
+pub fn starts_row(first: Char) -> Bool { first is '|' | '+' | '-' | '=' or is_box_drawing(first) }
+
+fn outside_walls(line: Int, content: Str) -> Mistake {
+  Mistake(line, "'{unicode.trim(content)}' needs a | on each side")
+}
+
+// A + is a corner only where it touches a border, so that a machine can be called DS920+.
+fn is_wall(symbols: [Str], at: Size) -> Bool {
+  if symbols[at] == "+" {
+    return [at - 1, at + 1].any(beside => symbols.get(beside) is some("-" | "="))
+  }
+
+  symbols[at].chars.all(char => char == '|' or (is_box_drawing(char) and not is_horizontal(char)))
+}
+
+// The colon is for the rule under the first row of a Markdown table.
+fn is_border(text: Str) -> Bool {
+  text.chars.all(char => char.is_space() or char == ':' or is_horizontal(char))
+}
+
+fn is_box_drawing(char: Char) -> Bool { char is '\u{2500}'..='\u{257f}' }
+
+fn is_horizontal(char: Char) -> Bool {
+  char is '-' | '=' | '─' | '━' | '═' | '┄' | '┅' | '┈' | '┉' | '╌' | '╍'
+}

@@ -1,0 +1,27 @@
+fn spans_of(text: Str) -> Text {
+  row = Row.parse(7, text) catch mistake { return mistake.describe() }
+  row.spans.map(span => "{span.left}[{span.text}]{span.right}").join(" ")
+}
+
+expect spans_of("| A  |   | old pc |") == "0[A]5 9[old pc]18"
+expect spans_of("  │ A ║ B ┃") == "2[A]6 6[B]10"
+expect spans_of("|\u{a0}A\u{a0}|\u{a0}|") == "0[A]4"
+
+test "a border has no spans" {
+  expect spans_of(each("+---+===+", "|:--|--:|", "┌──┬──┐", "╚══╧══╝", "-----", "|   |")) == ""
+}
+
+test "a + is a wall only at the corner of a border" {
+  expect spans_of("| A +---+ B |") == "0[A]4 8[B]12"
+  expect spans_of("| DS920+ |") == "0[DS920+]9"
+}
+
+test "walls are placed by screen column" {
+  expect spans_of("| 書斎 | e\u{301} |") == "0[書斎]7 7[e\u{301}]11"
+}
+
+test "text outside the walls is refused, and so is a tab" {
+  expect spans_of("| A | B") == "line 7: 'B' needs a | on each side"
+  expect spans_of("- A | B |") == "line 7: '- A' needs a | on each side"
+  expect spans_of("\t| A |") == "line 7: use spaces in the drawing, since a tab has no fixed width"
+}
