@@ -1,0 +1,49 @@
+fn legend_of(lines: [Str]) -> Legend {
+  entries = List.filled_by(lines.size, at => Entry.parse(at + 1, lines[at]))
+  Legend.of(entries, Set.of<Label>(["A", "B", "P", "Q"]))
+}
+
+fn refusal(lines: [Str]) -> Text? {
+  _ = legend_of(lines) catch mistake { return mistake.describe() }
+  none
+}
+
+test "blocks are separated by spaces, commas or plus signs" {
+  expect legend_of([each("parity P = A B", "parity P=A+B", "parity\tP = A, B")]).groups
+    == [Group { parity: "P", members: ["A", "B"] }]
+}
+
+test "a file's name can have spaces, and files can share a block" {
+  expect legend_of(["file tax returns = A B", "file receipts = B"]).files
+    == [File { name: "tax returns", blocks: ["A", "B"] }, File { name: "receipts", blocks: ["B"] }]
+}
+
+test "parity can cover other parity, but not in a circle" {
+  expect refusal(["parity P = A B", "parity Q = P A"]) is none
+  expect refusal(["parity P = A Q", "parity Q = P B"])
+    == "line 1: parity 'Q' has to be defined above any group that covers it"
+  expect refusal(["parity P = A P"])
+    == "line 1: parity 'P' has to be defined above any group that covers it"
+}
+
+test "one parity block can't serve two groups" {
+  expect refusal(["parity P = A", "parity P = B"])
+    == "line 2: parity 'P' already has a group, on line 1"
+}
+
+test "every block that's named has to be drawn" {
+  expect refusal([each("parity a = A B", "parity P = a B", "file notes = A a")])
+    == "line 1: 'a' isn't on any disk"
+}
+
+test "any other line is refused" {
+  line = each("parity P", "parity = A", "parity P Q = A", "file = A", "files x = A", "A | B |")
+  expect refusal([line]) == not_understood(1).describe()
+}
+
+expect refusal(["parity P = A A"]) == "line 1: 'A' is listed twice"
+expect refusal(["parity P = +"]) == "line 1: expected at least one block after the ="
+expect refusal(["file x = A", "file x = B"]) == "line 2: two files are called 'x'"
+
+expect refusal(["file x = P", "parity P = A"])
+  == "line 1: 'P' is parity, so it can't be part of a file"
