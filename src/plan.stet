@@ -1,0 +1,67 @@
+// Reads a whole storage plan, which is a drawing and its legend.
+import unicode
+import ./drawing { Drawing }
+import ./layout { Label, Layout }
+import ./legend { Entry, File, Legend }
+import ./mistake { Mistake }
+import ./row { Row, starts_row }
+
+pub data Plan { layout: Layout, files: List<File> }
+
+pub fn Plan.parse(input: [u8]) -> Plan {
+  (rows, entries) = read_lines(input)
+  drawing = Drawing.parse(rows)
+  legend = Legend.of(entries, Set.of(drawing.cells.map(cell => cell.label)))
+  Plan { layout: Layout.new(drawing.disks, drawing.cells, legend.groups), files: legend.files }
+}
+
+// The data blocks that no file line names. Losing one still has to be reported.
+pub fn Plan.loose_blocks(self) -> List<Label> {
+  claim every label: Label {
+    result.has(label) == (@layout.is_data(label) and not @files.any(file => file.blocks.has(label)))
+  }
+
+  var filed = Set<Label>()
+  for file in @files { filed.extend(file.blocks) }
+  @layout.data_blocks().difference(filed).into_list()
+}
+
+fn read_lines(input: [u8]) -> (List<Row>, List<Entry>) {
+  var rows = List<Row>(), entries = List<Entry>(), drawing_has_ended = false
+  without_mark = input.strip_prefix("\u{feff}") else input
+  for index, bytes in without_mark.split('\n').list() {
+    line = index + 1
+    text = decode_line(line, bytes)
+    match unicode.trim(text).chars.first() {
+      some('#') => {}
+      some(first) if starts_row(first) => {
+        row = Row.parse(line, text)
+        if row.spans.is_empty() { continue }
+
+        // A second drawing's headings would otherwise be read as blocks on the first one's disks.
+        if drawing_has_ended {
+          fail Mistake(line, "draw all machines side by side, in one drawing with no blank lines")
+        }
+
+        rows.push(row)
+      }
+      other => {
+        if other is not none { entries.push(Entry.parse(line, text)) }
+        drawing_has_ended = not rows.is_empty()
+      }
+    }
+  }
+
+  (rows, entries)
+}
+
+// Names end up in the report, so they mustn't be able to control a terminal. They're normalized so
+// that an accent means the same however it was typed.
+fn decode_line(line: Int, bytes: [u8]) -> Text {
+  text = bytes.trim_end().utf8() else fail Mistake(line, "the text isn't UTF-8")
+  if text.chars.any(char => char != '\t' and char.is_unsafe_to_print()) {
+    fail Mistake(line, "the text has a control character")
+  }
+
+  unicode.nfc(text)
+}
