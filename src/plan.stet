@@ -15,7 +15,7 @@ pub fn Plan.parse(input: [u8]) -> Plan {
   Plan { layout: Layout.new(drawing.disks, drawing.cells, legend.groups), files: legend.files }
 }
 
-// The data blocks that no file line names. Losing one still has to be reported.
+// The data blocks that no file line names.
 pub fn Plan.loose_blocks(self) -> List<Label> {
   claim every label: Label {
     result.has(label) == (@layout.is_data(label) and not @files.any(file => file.blocks.has(label)))
@@ -24,6 +24,16 @@ pub fn Plan.loose_blocks(self) -> List<Label> {
   var filed = Set<Label>()
   for file in @files { filed.extend(file.blocks) }
   @layout.data_blocks().difference(filed).into_list()
+}
+
+// Each loose block counts as a file of its own, so that no loss of data goes unreported.
+pub fn Plan.all_files(self) -> List<File> {
+  claim every file in @files { result.has(file) }
+  claim every label: Label {
+    if @layout.is_data(label) { result.any(file => file.blocks.has(label)) }
+  }
+
+  @files + @loose_blocks().map(label => File { name: "block {label}", blocks: [label] })
 }
 
 fn read_lines(input: [u8]) -> (List<Row>, List<Entry>) {
