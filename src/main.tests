@@ -1,0 +1,69 @@
+// These tests run the real main on a simulated machine.
+import server/scenarios { CommandResult, run_command, write_file }
+
+const home: [u8] = embed "../examples/home.txt"
+
+const home_summary = """
+  Usable space: 5 blocks
+  Space taken:  8 blocks = 5 data + 1 extra copy + 2 parity
+
+  Losing one machine: 2 of 3 safe
+    attic  safe
+    desk   LOSES scratch
+    pi     safe
+
+  Losing two disks: 3 of 10 safe
+    attic:sda + attic:sdb  safe
+    attic:sda + desk:ssd   LOSES taxes, scratch
+    attic:sda + desk:hdd   safe
+    attic:sda + pi:usb     LOSES photos
+    attic:sdb + desk:ssd   LOSES scratch
+    attic:sdb + desk:hdd   safe
+    attic:sdb + pi:usb     LOSES photos
+    desk:ssd + desk:hdd    LOSES scratch
+    desk:ssd + pi:usb      LOSES scratch
+    desk:hdd + pi:usb      LOSES photos
+
+  """
+
+fn with_tool(scene: fn()) {
+  scenarios.run(main, autostart: false, () => {
+    write_file("home.txt", home)
+    scene()
+  })
+}
+
+test "the example is summarized" with scenarios {
+  with_tool(() => {
+    expect run_command("home.txt") == CommandResult { stdout: home_summary }
+  })
+}
+
+test "one disk has no pairs, and can come from standard input" with scenarios {
+  expected = """
+    Usable space: 1 block
+    Space taken:  1 block = 1 data + 0 extra copies + 0 parity
+    Data blocks in no file: A
+
+    Losing one machine: 0 of 1 safe
+      a  LOSES block A
+
+    Losing two disks: nothing to try
+
+    """
+  with_tool(() => {
+    for arguments in ["", "-"] {
+      expect run_command(arguments, input: "|a|\n|1|\n|A|") == CommandResult { stdout: expected }
+    }
+  })
+}
+
+test "each kind of trouble has its exit code, and prints no report" with scenarios {
+  with_tool(() => {
+    expect run_command("", input: "|a|\n|1|\n|A|\nfile x = B")
+      == CommandResult { exit_code: 1, stderr: "which-disks: line 4: 'B' isn't on any disk\n" }
+    expect run_command("x")
+      == CommandResult { exit_code: 2, stderr: "which-disks: \"x\": no such file or folder\n" }
+    expect run_command("--wrong").exit_code == 2
+  })
+}
