@@ -2,6 +2,7 @@
 import server/scenarios { CommandResult, run_command, write_file }
 
 const home: [u8] = embed "../examples/home.txt"
+const home_report: [u8] = embed "../examples/home.report"
 
 const home_summary = """
   Usable space: 5 blocks
@@ -35,7 +36,14 @@ fn with_tool(scene: fn()) {
 
 test "the example is summarized" with scenarios {
   with_tool(() => {
-    expect run_command("home.txt") == CommandResult { stdout: home_summary }
+    expect run_command("--summary home.txt") == CommandResult { stdout: home_summary }
+  })
+}
+
+test "the full report goes on with a section for each failure" with scenarios {
+  with_tool(() => {
+    full = run_command("home.txt")
+    expect full.exit_code == 0 and full.stdout.bytes == home_report
   })
 }
 
@@ -49,6 +57,10 @@ test "one disk has no pairs, and can come from standard input" with scenarios {
       a  LOSES block A
 
     Losing two disks: nothing to try
+
+    If machine a dies (1)
+      Lost file: block A (missing A)
+      Nothing to rebuild.
 
     """
   with_tool(() => {

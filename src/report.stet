@@ -5,6 +5,7 @@ import ./layout { Layout }
 import ./legend { File }
 import ./outcome { Outcome }
 import ./plan { Plan }
+import ./rebuild { Step }
 
 // Usable space, and then one line for each failure.
 pub fn summary(plan: Plan) -> Text {
@@ -54,4 +55,61 @@ fn name_of(failure: Failure) -> Text {
     :machine(name) => name
     :pair(first, second) => "{first.full_name()} + {second.full_name()}"
   }
+}
+
+// Passes on a section for each failure. There are about half as many as the square of the number of
+// disks, so each is worked out again here, and not kept from the summary.
+pub fn each_section<E>(plan: Plan, handle: fn(Str) fails E) {
+  files = plan.all_files()
+  for failure in of_each_machine(plan.layout.disks) + of_each_pair(plan.layout.disks) {
+    handle(section(plan.layout, failure, Outcome.of(plan.layout, files, failure)))
+  }
+}
+
+fn section(layout: Layout, failure: Failure, outcome: Outcome) -> Text {
+  lost = outcome.recovery.lost
+  var text = "\n{heading(layout, failure)}\n"
+  if outcome.lost_files.is_empty() { text.add("  No files are lost.\n") }
+  for file in outcome.lost_files {
+    missing = file.blocks.filter(block => lost.has(block))
+    text.add("  Lost file: {file.name} (missing {missing.join(", ")})\n")
+  }
+
+  lost_parity = layout.groups.filter(group => lost.has(group.parity)).map(group => group.parity)
+  if not lost_parity.is_empty() { text.add("  Lost parity: {lost_parity.join(", ")}\n") }
+  text + order(layout, outcome.recovery.steps)
+}
+
+fn heading(layout: Layout, failure: Failure) -> Text {
+  match failure {
+    :machine(name) => {
+      disks = layout.disks.filter(disk => failure.kills(disk)).map(disk => disk.name)
+      "If machine {name} dies ({disks.join(", ")})"
+    }
+    :pair(first, second) => "If {first.full_name()} and {second.full_name()} die"
+  }
+}
+
+fn order(layout: Layout, steps: [Step]) -> Text {
+  if steps.is_empty() { return "  Nothing to rebuild.\n" }
+
+  var rows = List<List<Text>>()
+  for at, step in steps {
+    sources = step.sources.map(cell => place(layout, cell)).join(" + ")
+    rows.push(["  {at + 1}.", verb(layout, step), place(layout, step.target), "from {sources}"])
+  }
+
+  unicode.format_table(rows, [:right])
+}
+
+fn verb(layout: Layout, step: Step) -> Text {
+  match step.method {
+    :duplicate => "copy"
+    :parity(group) if layout.groups[group].parity == layout.cells[step.target].label => "recompute"
+    :parity(_) => "solve"
+  }
+}
+
+fn place(layout: Layout, cell: Size) -> Text {
+  "{layout.cells[cell].label} on {layout.cells[cell].disk.full_name()}"
 }
