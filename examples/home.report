@@ -1,5 +1,5 @@
-Usable space: 5 blocks
-Space taken:  8 blocks = 5 data + 1 extra copy + 2 parity
+Usable space: 5 blocks (2,500 GB)
+Space taken:  8 blocks (4,000 GB) = 5 data + 1 extra copy + 2 parity
 
 Losing one machine: 2 of 3 safe
   attic  safe

@@ -9,6 +9,8 @@
 | T   |     | S   |     | P2  |
 +-----+-----+-----+-----+-----+
 
+block size = 500 GB
+
 parity P1 = A1 + A2
 parity P2 = A2 + A3
 

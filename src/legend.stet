@@ -1,15 +1,16 @@
 // Reads the lines beside a drawing that say what its blocks are.
 import unicode
+import ./block_size { BlockSize }
 import ./layout { Group, Label }
 import ./mistake { Mistake }
 
 pub data File { name: Text, blocks: List<Label> }
 
-pub type Statement = parity(Group) | file(File)
+pub type Statement = parity(Group) | file(File) | block_size(BlockSize)
 
 pub data Entry { line: Int, statement: Statement }
 
-pub data Legend { groups: List<Group> = [], files: List<File> = [] }
+pub data Legend { groups: List<Group> = [], files: List<File> = [], block_size: BlockSize? = none }
 
 pub fn Entry.parse(line: Int, text: Str) -> Entry {
   (subject, some(value)) = text.cut('=') else fail not_understood(line)
@@ -17,6 +18,7 @@ pub fn Entry.parse(line: Int, text: Str) -> Entry {
   statement: Statement = match words {
     ["parity", parity] => :parity(Group { parity, members: read_labels(line, value) })
     ["file", _, ..] => :file(File { name: words[1..].join(" "), blocks: read_labels(line, value) })
+    ["block", "size"] => :block_size(read_size(line, value))
     else => fail not_understood(line)
   }
 
@@ -24,7 +26,14 @@ pub fn Entry.parse(line: Int, text: Str) -> Entry {
 }
 
 fn not_understood(line: Int) -> Mistake {
-  Mistake(line, "expected a row that starts with |, 'parity P = A B' or 'file NAME = A B'")
+  Mistake(
+    line,
+    "expected a row that starts with |, 'parity P = A B', 'file NAME = A B' or 'block size = 1 TB'",
+  )
+}
+
+fn read_size(line: Int, text: Str) -> BlockSize {
+  BlockSize.parse(text) else fail Mistake(line, "expected a size such as 500 GB or 1.125 TiB")
 }
 
 fn read_labels(line: Int, text: Str) -> List<Label> {
@@ -69,6 +78,10 @@ pub fn Legend.of(entries: [Entry], drawn: Set<Label>) -> Legend {
         }
 
         legend.files.push(file)
+      }
+      :block_size(size) => {
+        if legend.block_size is not none { fail Mistake(line, "the block size is given twice") }
+        legend.block_size = size
       }
     }
   }

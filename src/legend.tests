@@ -47,3 +47,8 @@ expect refusal(["file x = A", "file x = B"]) == "line 2: two files are called 'x
 
 expect refusal(["file x = P", "parity P = A"])
   == "line 1: 'P' is parity, so it can't be part of a file"
+
+expect refusal(["block size = big"]) == "line 1: expected a size such as 500 GB or 1.125 TiB"
+
+expect refusal(["block size = 1 TB", "block size = 2 TB"])
+  == "line 2: the block size is given twice"

@@ -5,8 +5,8 @@ const home: [u8] = embed "../examples/home.txt"
 const home_report: [u8] = embed "../examples/home.report"
 
 const home_summary = """
-  Usable space: 5 blocks
-  Space taken:  8 blocks = 5 data + 1 extra copy + 2 parity
+  Usable space: 5 blocks (2,500 GB)
+  Space taken:  8 blocks (4,000 GB) = 5 data + 1 extra copy + 2 parity
 
   Losing one machine: 2 of 3 safe
     attic  safe

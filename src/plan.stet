@@ -1,18 +1,24 @@
 // Reads a whole storage plan, which is a drawing and its legend.
 import unicode
+import ./block_size { BlockSize }
 import ./drawing { Drawing }
 import ./layout { Label, Layout }
 import ./legend { Entry, File, Legend }
 import ./mistake { Mistake }
 import ./row { Row, starts_row }
 
-pub data Plan { layout: Layout, files: List<File> }
+pub data Plan { layout: Layout, files: List<File>, block_size: BlockSize? }
 
 pub fn Plan.parse(input: [u8]) -> Plan {
   (rows, entries) = read_lines(input)
   drawing = Drawing.parse(rows)
   legend = Legend.of(entries, Set.of(drawing.cells.map(cell => cell.label)))
-  Plan { layout: Layout.new(drawing.disks, drawing.cells, legend.groups), files: legend.files }
+  if legend.block_size is some(size) and size.total(drawing.cells.size) is none {
+    fail Mistake(none, "the block size is too large to add up, so give it in a larger unit")
+  }
+
+  layout = Layout.new(drawing.disks, drawing.cells, legend.groups)
+  Plan { layout, files: legend.files, block_size: legend.block_size }
 }
 
 // The data blocks that no file line names.

@@ -37,3 +37,6 @@ test "a second drawing isn't taken for more blocks" {
 
 expect refusal(['\n', 0xff]) == "line 2: the text isn't UTF-8"
 expect refusal("| \u{1b}[2J |") == "line 1: the text has a control character"
+
+expect refusal(mirror + "\nblock size = 9000000000000000 B")
+  == "the block size is too large to add up, so give it in a larger unit"

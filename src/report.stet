@@ -1,5 +1,6 @@
 // Words the results for a terminal.
 import unicode
+import ./block_size { BlockSize }
 import ./failure { Failure, of_each_machine, of_each_pair }
 import ./layout { Layout }
 import ./legend { File }
@@ -24,8 +25,8 @@ fn space(plan: Plan) -> Text {
   drawn = plan.layout.cells.size
   parity = plan.layout.cells.count(cell => not data_blocks.has(cell.label))
   copies = (drawn - usable - parity).with_noun("extra copy", "extra copies")
-  var text = "Usable space: {blocks(usable)}\n"
-  text.add("Space taken:  {blocks(drawn)} = ")
+  var text = "Usable space: {blocks(usable, plan.block_size)}\n"
+  text.add("Space taken:  {blocks(drawn, plan.block_size)} = ")
   text.add("{usable.with_commas()} data + {copies} + {parity.with_commas()} parity\n")
 
   // A parity block whose line was forgotten counts as data, and this is where that shows.
@@ -34,7 +35,12 @@ fn space(plan: Plan) -> Text {
   text
 }
 
-fn blocks(count: Int) -> Text { count.with_noun("block", "blocks") }
+fn blocks(count: Int, block_size: BlockSize?) -> Text {
+  counted = count.with_noun("block", "blocks")
+  size = block_size else return counted
+  total = size.total(count) else panic("Plan.parse checks that all the blocks can be added up")
+  "{counted} ({total})"
+}
 
 fn verdicts(title: Str, layout: Layout, files: [File], failures: [Failure]) -> Text {
   if failures.is_empty() { return "{title}: nothing to try\n" }
