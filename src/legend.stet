@@ -13,7 +13,8 @@ pub data Entry { line: Int, statement: Statement }
 pub data Legend { groups: List<Group> = [], files: List<File> = [], block_size: BlockSize? = none }
 
 pub fn Entry.parse(line: Int, text: Str) -> Entry {
-  (subject, some(value)) = text.cut('=') else fail not_understood(line)
+  (subject, some(rest)) = text.cut('=') else fail not_understood(line)
+  (value, _) = rest.cut('#')  // Before the =, a # is part of a file's name.
   words = unicode.words(subject)
   statement: Statement = match words {
     ["parity", parity] => :parity(Group { parity, members: read_labels(line, value) })

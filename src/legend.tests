@@ -18,6 +18,11 @@ test "a file's name can have spaces, and files can share a block" {
     == [File { name: "tax returns", blocks: ["A", "B"] }, File { name: "receipts", blocks: ["B"] }]
 }
 
+test "a line can end with a comment" {
+  expect legend_of(["file tape #2 = A  # and not B"]).files
+    == [File { name: "tape #2", blocks: ["A"] }]
+}
+
 test "parity can cover other parity, but not in a circle" {
   expect refusal(["parity P = A B", "parity Q = P A"]) is none
   expect refusal(["parity P = A Q", "parity Q = P B"])
