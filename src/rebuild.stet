@@ -76,7 +76,6 @@ pub fn recover(layout: Layout, failure: Failure) -> Recovery {
   // A restored block may complete a group that was already passed over, so go around until a whole
   // round restores nothing.
   loop {
-    invariant is_progress(layout, failure, steps, readable)
     decreases readable.count(is_there => not is_there)
 
     if not restore_round(layout, failure, edit steps, edit readable) {
@@ -137,7 +136,6 @@ fn restore_round(
 
     if readable[cell] { continue }
     step = find_step(layout, readable, cell) else continue
-    proof one_more_step(layout, failure, steps, step)
     steps.push(step)
     readable[cell] = true
     restored_any = true

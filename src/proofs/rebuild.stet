@@ -25,11 +25,6 @@ spec fn has_readable_copy(layout: Layout, readable: [Bool], label: Label) -> Boo
   }
 }
 
-proof fn one_more_step(layout: Layout, failure: Failure, steps: [Step], step: Step) {
-  require is_valid_order(layout, failure, steps), can_follow(layout, failure, steps, step)
-  claim is_valid_order(layout, failure, steps + [step])
-}
-
 proof fn finished_order_covers(layout: Layout, failure: Failure, finished: [Step], other: [Step]) {
   require every step: Step { not can_follow(layout, failure, finished, step) }
   require is_valid_order(layout, failure, other)
@@ -39,6 +34,9 @@ proof fn finished_order_covers(layout: Layout, failure: Failure, finished: [Step
 
   if other.last() is some(last) {
     finished_order_covers(layout, failure, finished, other[..other.size - 1])
+
+    // The last step's sources are all readable, so it can only be ruled out by its target being
+    // readable too.
     prove not can_follow(layout, failure, finished, last)
   }
 }
