@@ -16,3 +16,24 @@
 5. I'm told that a file is lost exactly when one of its blocks can't be brought back.
 6. Usable space counts each distinct data block exactly once, and no parity.
 7. If it isn't clear which disk a block is on, or which machine a disk is in, my drawing is refused.
+
+## Other rules
+- A dead disk is replaced by an empty one, and every block that can be restored goes back where it
+  was. That includes extra copies, parity, and the remaining blocks of a lost file.
+- A failure is "safe" when it loses no file.
+- Steps go through the drawing row by row, and around again as long as that restores something. A
+  block comes from a copy if one is readable by then, and otherwise from the first group that works.
+- Labels and names are case-sensitive, but an accent is the same however it's typed.
+- Machines and files need distinct names. Disks only need to differ within their machine.
+- An empty disk is still tried. A machine with no disk, or a drawing with no block, is refused.
+- Machines may be drawn with gaps between them, and disks may end at different heights.
+- A plan has one drawing, which a blank line or a parity, file or size line ends. A later row is
+  refused. Until then, every row below the disks' names is read as blocks.
+- Parity, file and size lines go above or below the drawing, and may end with a `#` comment. Their
+  blocks are separated by spaces, commas or `+`, have to be drawn, and can't be listed twice.
+- A parity block has one group of its own. It can be a member of groups on later lines, but not part
+  of a file.
+- Files may share a block.
+- A block size has up to three decimals and a unit from B to PB or PiB. Totals stay in that unit, and
+  a size whose total is too large to hold is refused.
+- A plan is UTF-8 with no control characters. Only its first mistake is reported.
