@@ -6,7 +6,80 @@ import ./row { Row, Span }
 
 pub data Drawing { disks: List<Disk>, cells: List<Cell> }
 
+// Whether each disk is wholly under a heading, and each block has the walls of a disk.
+pub spec fn lines_up(rows: [Row]) -> Bool {
+  rows.size >= 3
+    and are_under_headings(rows[0], rows[1])
+    and every row in rows[2..] { are_in_columns(rows[1], row) }
+}
+
+pub spec fn are_under_headings(headings: Row, columns: Row) -> Bool {
+  every column in columns.spans {
+    any heading in headings.spans {
+      heading.left <= column.left and column.right <= heading.right
+    }
+  }
+}
+
+pub spec fn are_in_columns(columns: Row, row: Row) -> Bool {
+  every block in row.spans {
+    any column in columns.spans { column.left == block.left and column.right == block.right }
+  }
+}
+
+// Whether these are exactly the disks and the blocks that the rows show, in the same order.
+pub spec fn is_drawn_as(rows: [Row], disks: [Disk], cells: [Cell]) -> Bool {
+  lines_up(rows)
+    and are_disks_of(rows[0], rows[1], disks)
+    and are_cells_of(rows[1], disks, rows[2..].flat_map(row => row.spans), cells)
+}
+
+// This asks about every heading that a column touches, so it's false if there's any doubt.
+pub spec fn are_disks_of(headings: Row, columns: Row, disks: [Disk]) -> Bool {
+  disks.size == columns.spans.size and every at, column in columns.spans {
+    disks[at].name == column.text and every heading in headings.spans {
+      if touches(heading, column) { disks[at].machine == heading.text }
+    }
+  }
+}
+
+// Likewise, this asks about every column that a block touches.
+pub spec fn are_cells_of(columns: Row, disks: [Disk], blocks: [Span], cells: [Cell]) -> Bool {
+  cells.size == blocks.size and every at, block in blocks {
+    cells[at].label == block.text and every disk, column in columns.spans {
+      if touches(column, block) { disks.get(disk) == cells[at].disk }
+    }
+  }
+}
+
+pub spec fn touches(one: Span, other: Span) -> Bool {
+  one.left < other.right and other.left < one.right
+}
+
+// Whether each heading is a machine of its own, with a disk, and each disk has a name of its own.
+pub spec fn has_clear_names(headings: Row, disks: [Disk]) -> Bool {
+  headings.spans.all_distinct(heading => heading.text)
+    and (every heading in headings.spans {
+      any disk in disks { disk.machine == heading.text }
+    })
+    and disks.all_distinct(disk => disk.machine + ":" + disk.name)
+}
+
 pub fn Drawing.parse(rows: [Row]) -> Drawing {
+  claim if succeeds { is_drawn_as(rows, result.disks, result.cells) }
+  claim if succeeds { has_clear_names(rows[0], result.disks) }
+  claim if succeeds {
+    every cell in result.cells { result.disks.has(cell.disk) }
+  }
+
+  // A drawing that lines up is only refused for a name or a label.
+  claim if fails and lines_up(rows) {
+    (read_disks(rows[0], rows[1]) returns disks and not has_clear_names(rows[0], disks))
+      or any row in rows[2..] {
+        any block in row.spans { not is_label(block.text) }
+      }
+  }
+
   [headings, columns, _, ..] = rows else fail Mistake(
     none,
     "expected a drawing with a row of machines, a row of disks and then blocks",
@@ -18,7 +91,8 @@ pub fn Drawing.parse(rows: [Row]) -> Drawing {
 }
 
 fn read_disks(headings: Row, columns: Row) -> List<Disk> {
-  claim if succeeds { result.size == columns.spans.size }
+  claim succeeds == are_under_headings(headings, columns)
+  claim if succeeds { are_disks_of(headings, columns, result) }
 
   // Each disk belongs to the machine whose heading spans its whole column.
   claim if succeeds {
@@ -46,6 +120,8 @@ fn covers(heading: Span, column: Span) -> Bool {
 
 // Machines and disks are told apart by name, so two with the same name would fail as one.
 fn check_names(headings: Row, columns: Row, disks: [Disk]) {
+  claim succeeds == has_clear_names(headings, disks)
+
   var machines = Set<Text>(), full_names = Set<Text>()
   for heading in headings.spans {
     if not machines.add(heading.text) {
@@ -66,7 +142,8 @@ fn check_names(headings: Row, columns: Row, disks: [Disk]) {
 
 fn read_cells(columns: Row, disks: [Disk], row: Row) -> List<Cell> {
   require disks.size == columns.spans.size
-  claim if succeeds { result.size == row.spans.size }
+  claim succeeds == (are_in_columns(columns, row) and row.spans.all(block => is_label(block.text)))
+  claim if succeeds { are_cells_of(columns, disks, row.spans, result) }
 
   // Each block is on the disk whose walls it shares.
   claim if succeeds {

@@ -7,7 +7,15 @@ import ./mistake { Mistake }
 pub data Span { left: Int, right: Int, text: Text }
 
 // Spans that are blank or only hold a border are left out.
-pub data Row { line: Int, spans: List<Span> }
+pub type Row { pub readonly line: Int, pub readonly spans: List<Span> }
+  claim are_side_by_side(@spans)
+
+// Whether the spans run from left to right and don't overlap, so that no column is in two of them.
+pub spec fn are_side_by_side(spans: [Span]) -> Bool {
+  every at, span in spans {
+    span.left < span.right and every earlier in 0..at { spans[earlier].right <= span.left }
+  }
+}
 
 pub fn Row.parse(line: Int, text: Str) -> Row {
   if text.trim_end().has('\t') {
@@ -18,6 +26,13 @@ pub fn Row.parse(line: Int, text: Str) -> Row {
   var spans = List<Span>(), content = "", column = 0
   var last_wall: Int? = none
   for at, symbol in symbols {
+    invariant are_side_by_side(spans)
+    invariant if last_wall is some(wall) {
+      wall < column and every span in spans { span.right <= wall }
+    } else {
+      spans.is_empty()
+    }
+
     if is_wall(symbols, at) {
       if not is_border(content) {
         left = last_wall else fail outside_walls(line, content)
@@ -26,11 +41,11 @@ pub fn Row.parse(line: Int, text: Str) -> Row {
 
       last_wall = column
       content.clear()
+      column += 1
     } else {
       content.add(symbol)
+      column += unicode.display_width(symbol)
     }
-
-    column += unicode.display_width(symbol)
   }
 
   if not is_border(content) { fail outside_walls(line, content) }

@@ -25,3 +25,10 @@ test "text outside the walls is refused, and so is a tab" {
   expect spans_of("- A | B |") == "line 7: '- A' needs a | on each side"
   expect spans_of("\t| A |") == "line 7: use spaces in the drawing, since a tab has no fixed width"
 }
+
+test "every kind of wall is one column wide" {
+  for code in [Int('|'), Int('+')] + List.filled_by(0x80, at => 0x2500 + at) {
+    wall = Char.of(u32(code)) else panic("these are all characters")
+    expect unicode.display_width("{wall}") == 1
+  }
+}
