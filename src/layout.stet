@@ -17,6 +17,11 @@ pub fn Group.has(self, label: Label) -> Bool { @parity == label or @members.has(
 
 pub fn Group.labels(self) -> List<Label> { @members + [@parity] }
 
+// Whether no block is in the group twice, either as two members or as its own parity.
+pub spec fn Group.has_no_repeats(self) -> Bool {
+  @members.all_distinct(label => label) and not @members.has(@parity)
+}
+
 pub type Layout {
   pub readonly disks: List<Disk>,
   pub readonly cells: List<Cell>,

@@ -8,11 +8,23 @@ pub data File { name: Text, blocks: List<Label> }
 
 pub type Statement = parity(Group) | file(File) | block_size(BlockSize)
 
-pub data Entry { line: Int, statement: Statement }
+pub type Entry { pub readonly line: Int, pub readonly statement: Statement }
+  claim if @statement is :parity(group) { group.members.all_distinct(label => label) }
 
 pub data Legend { groups: List<Group> = [], files: List<File> = [], block_size: BlockSize? = none }
 
 pub fn Entry.parse(line: Int, text: Str) -> Entry {
+  claim if succeeds { result.line == line }
+
+  // A group or a file gets every word between the = and any comment.
+  claim if succeeds and text.cut('=').1 is some(after) {
+    match result.statement {
+      :parity(group) => group.members == words_listed(after.cut('#').0)
+      :file(file) => file.blocks == words_listed(after.cut('#').0)
+      :block_size(_) => true
+    }
+  }
+
   (subject, some(rest)) = text.cut('=') else fail not_understood(line)
   (value, _) = rest.cut('#')  // Before the =, a # is part of a file's name.
   words = unicode.words(subject)
@@ -38,8 +50,14 @@ fn read_size(line: Int, text: Str) -> BlockSize {
 }
 
 fn read_labels(line: Int, text: Str) -> List<Label> {
+  claim if succeeds {
+    result == words_listed(text) and result.all_distinct(label => label)
+  }
+
   var labels = Set<Label>()
-  for label in unicode.words(text.replace("+", " ").replace(",", " ")) {
+  for at, label in words_listed(text) {
+    invariant labels.keys() == words_listed(text)[..at]
+
     if not labels.add(label) { fail Mistake(line, "'{label}' is listed twice") }
   }
 
@@ -50,11 +68,83 @@ fn read_labels(line: Int, text: Str) -> List<Label> {
   labels.into_list()
 }
 
+fn words_listed(text: Str) -> List<Text> {
+  unicode.words(text.replace("+", " ").replace(",", " ")).map(word => "{word}")
+}
+
+pub spec fn groups_in(entries: [Entry]) -> [Group] {
+  entries.filter_map(entry => if entry.statement is :parity(group) { some(group) } else { none })
+}
+
+pub spec fn files_in(entries: [Entry]) -> [File] {
+  entries.filter_map(entry => if entry.statement is :file(file) { some(file) } else { none })
+}
+
+pub spec fn sizes_in(entries: [Entry]) -> [BlockSize] {
+  entries.filter_map(entry => if entry.statement is :block_size(size) { some(size) } else { none })
+}
+
+// Whether these are exactly the groups, the files and the size that the entries give, in order.
+pub spec fn is_listed_as(
+  entries: [Entry],
+  groups: [Group],
+  files: [File],
+  size: BlockSize?,
+) -> Bool {
+  groups == groups_in(entries)
+    and files == files_in(entries)
+    and sizes_in(entries).size <= 1
+    and size == sizes_in(entries).first()
+}
+
 // Checks the entries against each other, and against the labels in the drawing.
 pub fn Legend.of(entries: [Entry], drawn: Set<Label>) -> Legend {
+  claim if succeeds {
+    is_listed_as(entries, result.groups, result.files, result.block_size)
+  }
+
+  claim if succeeds { result.groups.all_distinct(group => group.parity) }
+  claim if succeeds {
+    every group in result.groups {
+      group.has_no_repeats() and every label: Label {
+        if group.has(label) { drawn.has(label) }
+      }
+    }
+  }
+
+  // A group only covers parity from the lines above it, so no parity depends on itself.
+  claim if succeeds {
+    every entry in entries {
+      every other in entries {
+        if entry.statement is :parity(group) and other.statement is :parity(covered) {
+          if group.members.has(covered.parity) { other.line < entry.line }
+        }
+      }
+    }
+  }
+
+  claim if succeeds { result.files.all_distinct(file => file.name) }
+  claim if succeeds {
+    every file in result.files {
+      every block in file.blocks {
+        drawn.has(block) and not result.groups.any(group => group.parity == block)
+      }
+    }
+  }
+
   parity_lines = find_parity_lines(entries)
   var legend = Legend {}, file_names = Set<Text>()
   for Entry { line, statement } in entries {
+    invariant every group in legend.groups {
+      group.has_no_repeats() and every label: Label {
+        if group.has(label) { drawn.has(label) }
+      }
+    }
+
+    invariant every file in legend.files {
+      every block in file.blocks { drawn.has(block) and not parity_lines.has(block) }
+    }
+
     match statement {
       :parity(group) => {
         check_drawn(line, group.labels(), drawn)
@@ -91,6 +181,13 @@ pub fn Legend.of(entries: [Entry], drawn: Set<Label>) -> Legend {
 }
 
 fn find_parity_lines(entries: [Entry]) -> Map<Label, Int> {
+  claim if succeeds { groups_in(entries).all_distinct(group => group.parity) }
+  claim if succeeds {
+    every entry in entries {
+      if entry.statement is :parity(group) { result.get(group.parity) == entry.line }
+    }
+  }
+
   var lines = Map<Label, Int>()
   for entry in entries {
     :parity(group) = entry.statement else continue
@@ -105,6 +202,8 @@ fn find_parity_lines(entries: [Entry]) -> Map<Label, Int> {
 }
 
 fn check_drawn(line: Int, labels: [Label], drawn: Set<Label>) {
+  claim succeeds == labels.all(label => drawn.has(label))
+
   for label in labels {
     if not drawn.has(label) { fail Mistake(line, "'{label}' isn't on any disk") }
   }
