@@ -22,6 +22,19 @@ pub spec fn Group.has_no_repeats(self) -> Bool {
   @members.all_distinct(label => label) and not @members.has(@parity)
 }
 
+// Whether the disks differ, each block is on one of them, and each group is made of drawn blocks
+// and has a parity block of its own.
+pub spec fn is_well_formed(disks: [Disk], cells: [Cell], groups: [Group]) -> Bool {
+  disks.all_distinct(disk => disk)
+    and (every cell in cells { disks.has(cell.disk) })
+    and groups.all_distinct(group => group.parity)
+    and every group in groups {
+      group.has_no_repeats() and every label: Label {
+        if group.has(label) { cells.any(cell => cell.label == label) }
+      }
+    }
+}
+
 pub type Layout {
   pub readonly disks: List<Disk>,
   pub readonly cells: List<Cell>,
@@ -29,6 +42,7 @@ pub type Layout {
   cells_by_label: Index,
   groups_by_label: Index,
 }
+  claim is_well_formed(@disks, @cells, @groups)
   claim every label: Label, at: Size {
     @cells_by_label.positions(label).has(at) == (at < @cells.size and @cells[at].label == label)
   }
@@ -41,6 +55,7 @@ pub fn Layout.new(
   take cells: List<Cell>,
   take groups: List<Group>,
 ) -> Layout {
+  proved require is_well_formed(disks, cells, groups)
   claim result.disks == old disks and result.cells == old cells and result.groups == old groups
 
   var cells_by_label = Index {}, groups_by_label = Index {}

@@ -1,15 +1,29 @@
 // Reads a whole storage plan, which is a drawing and its legend.
 import unicode
 import ./block_size { BlockSize }
-import ./drawing { Drawing }
+import ./drawing { Drawing, is_drawn_as }
 import ./layout { Label, Layout }
-import ./legend { Entry, File, Legend }
+import ./legend { Entry, File, Legend, is_listed_as }
 import ./mistake { Mistake }
 import ./row { Row, starts_row }
 
-pub data Plan { layout: Layout, files: List<File>, block_size: BlockSize? }
+pub type Plan {
+  pub readonly layout: Layout,
+  pub readonly files: List<File>,
+  pub readonly block_size: BlockSize?,
+}
+  claim every file in @files {
+    every block in file.blocks { @layout.is_data(block) }
+  }
 
 pub fn Plan.parse(input: [u8]) -> Plan {
+  // The plan has just what its rows and its entries say.
+  claim if succeeds {
+    read_lines(input) returns (rows, entries)
+      and is_drawn_as(rows, result.layout.disks, result.layout.cells)
+      and is_listed_as(entries, result.layout.groups, result.files, result.block_size)
+  }
+
   (rows, entries) = read_lines(input)
   drawing = Drawing.parse(rows)
   legend = Legend.of(entries, Set.of(drawing.cells.map(cell => cell.label)))
@@ -39,36 +53,85 @@ pub fn Plan.all_files(self) -> List<File> {
     if @layout.is_data(label) { result.any(file => file.blocks.has(label)) }
   }
 
+  claim every file in result {
+    every block in file.blocks { @layout.is_data(block) }
+  }
+
   @files + @loose_blocks().map(label => File { name: "block {label}", blocks: [label] })
 }
 
-fn read_lines(input: [u8]) -> (List<Row>, List<Entry>) {
-  var rows = List<Row>(), entries = List<Entry>(), drawing_has_ended = false
-  without_mark = input.strip_prefix("\u{feff}") else input
-  for index, bytes in without_mark.split('\n').list() {
-    line = index + 1
-    text = decode_line(line, bytes)
-    match unicode.trim(text).chars.first() {
-      some('#') => {}
-      some(first) if starts_row(first) => {
-        row = Row.parse(line, text)
-        if row.spans.is_empty() { continue }
+type Line = blank | comment | border | row(Row) | entry(Entry)
 
+fn read_lines(input: [u8]) -> (List<Row>, List<Entry>) {
+  claim if succeeds { are_read_from(split_lines(input), result.0, result.1) }
+
+  var rows = List<Row>(), entries = List<Entry>(), drawing_has_ended = false
+  lines = split_lines(input)
+  for index, bytes in lines {
+    invariant are_read_from(lines[..index], rows, entries)
+
+    match read_line(index + 1, bytes) {
+      :comment | :border => {}
+      :row(row) => {
         // A second drawing's headings would otherwise be read as blocks on the first one's disks.
         if drawing_has_ended {
-          fail Mistake(line, "draw all machines side by side, in one drawing with no blank lines")
+          fail Mistake(
+            row.line,
+            "draw all machines side by side, in one drawing with no blank lines",
+          )
         }
 
         rows.push(row)
       }
-      other => {
-        if other is not none { entries.push(Entry.parse(line, text)) }
+      :entry(entry) => {
+        entries.push(entry)
         drawing_has_ended = not rows.is_empty()
       }
+      :blank => drawing_has_ended = not rows.is_empty()
     }
   }
 
   (rows, entries)
+}
+
+// Whether each row and each entry in the lines is there once, in order, and nothing else is.
+spec fn are_read_from(lines: [[u8]], rows: [Row], entries: [Entry]) -> Bool {
+  (every index, bytes in lines {
+    read_line(index + 1, bytes) returns line and match line {
+      :row(row) => rows.has(row)
+      :entry(entry) => entries.has(entry)
+      :blank | :comment | :border => true
+    }
+  })
+    and (every at, row in rows {
+      1 <= row.line <= lines.size
+        and read_line(row.line, lines[row.line - 1]) returns :row(found)
+        and found == row
+        and (at == 0 or rows[at - 1].line < row.line)
+    })
+    and (every at, entry in entries {
+      1 <= entry.line <= lines.size
+        and read_line(entry.line, lines[entry.line - 1]) returns :entry(found)
+        and found == entry
+        and (at == 0 or entries[at - 1].line < entry.line)
+    })
+}
+
+fn split_lines(input: [u8]) -> List<[u8]> {
+  (input.strip_prefix("\u{feff}") else input).split('\n').list()
+}
+
+fn read_line(number: Int, bytes: [u8]) -> Line {
+  claim if succeeds and result is :row(row) { row.line == number }
+  claim if succeeds and result is :entry(entry) { entry.line == number }
+
+  text = decode_line(number, bytes)
+  first = unicode.trim(text).chars.first() else return :blank
+  if first == '#' { return :comment }
+  if not starts_row(first) { return :entry(Entry.parse(number, text)) }
+
+  row = Row.parse(number, text)
+  if row.spans.is_empty() { :border } else { :row(row) }
 }
 
 // Names end up in the report, so they mustn't be able to control a terminal. They're normalized so
