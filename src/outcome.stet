@@ -7,6 +7,7 @@ import ./rebuild { Recovery, is_known, is_valid_order, recover }
 pub data Outcome { recovery: Recovery, lost_files: List<File> }
 
 pub fn Outcome.of(layout: Layout, files: [File], failure: Failure) -> Outcome {
+  claim result.recovery == recover(layout, failure)
   claim is_valid_order(layout, failure, result.recovery.steps)
   claim every file: File {
     result.lost_files.has(file)

@@ -39,6 +39,29 @@ pub spec fn holds_label(layout: Layout, cells: [Size], label: Label) -> Bool {
   }
 }
 
+// Whether the step reads what it needs and nothing else: one copy of its target, or each other
+// block of its group once. One source too many would garble the block, just as one too few would.
+pub spec fn has_exact_sources(layout: Layout, step: Step) -> Bool {
+  target = layout.cells.get(step.target) else return false
+  match step.method {
+    :duplicate => hold_exactly(layout, step.sources, [target.label])
+    :parity(at) => layout.groups.get(at) is some(group)
+      and group.has(target.label)
+      and group.has_no_repeats()
+      and hold_exactly(layout, step.sources, others_in(group, target.label))
+  }
+}
+
+pub spec fn others_in(group: Group, wanted: Label) -> [Label] {
+  (group.members + [group.parity]).filter(label => label != wanted)
+}
+
+pub spec fn hold_exactly(layout: Layout, cells: [Size], labels: [Label]) -> Bool {
+  cells.size == labels.size and every at, cell in cells {
+    cell < layout.cells.size and layout.cells[cell].label == labels[at]
+  }
+}
+
 // Whether the step can be taken next, and restores something that's still missing.
 pub spec fn can_follow(layout: Layout, failure: Failure, done: [Step], step: Step) -> Bool {
   has_enough_sources(layout, step)
@@ -59,6 +82,7 @@ pub spec fn is_known(layout: Layout, failure: Failure, done: [Step], label: Labe
 
 pub fn recover(layout: Layout, failure: Failure) -> Recovery {
   claim is_valid_order(layout, failure, result.steps)
+  claim every step in result.steps { has_exact_sources(layout, step) }
 
   // It doesn't stop while there's anything left to restore.
   claim every step: Step { not can_follow(layout, failure, result.steps, step) }
@@ -106,6 +130,32 @@ pub proof fn parity_restores_one_unknown(
   claim is_known(layout, failure, steps[..later], layout.cells[steps[later].target].label)
 }
 
+// Whatever the blocks hold, the XOR of a step's sources is what its target held. XOR works on each
+// bit alone, so this takes any one bit of every block, and `ones` has the blocks in which it's set.
+pub proof fn steps_rebuild_the_right_contents(
+  layout: Layout,
+  failure: Failure,
+  ones: Set<Label>,
+  step: Step,
+) {
+  require every group in layout.groups {
+    ones.has(group.parity) == xor_of_blocks(ones, group.members)
+  }
+
+  require recover(layout, failure).steps.has(step)
+  claim xor_of_cells(layout, ones, step.sources) == ones.has(layout.cells[step.target].label)
+
+  exact_sources_give_target(layout, ones, step)
+}
+
+pub spec fn xor_of_blocks(ones: Set<Label>, labels: [Label]) -> Bool {
+  labels.count(label => ones.has(label)) % 2 == 1
+}
+
+pub spec fn xor_of_cells(layout: Layout, ones: Set<Label>, cells: [Size]) -> Bool {
+  cells.count(cell => layout.cells.get(cell) is some(found) and ones.has(found.label)) % 2 == 1
+}
+
 // Tries each missing cell once, and returns whether any was restored.
 fn restore_round(
   layout: Layout,
@@ -148,7 +198,9 @@ fn restore_round(
 fn find_step(layout: Layout, readable: [Bool], target: Size) -> Step? {
   proved require readable.size == layout.cells.size and target < readable.size
   claim if result is some(step) {
-    step.target == target and is_possible(layout, readable, step)
+    step.target == target
+      and is_possible(layout, readable, step)
+      and has_exact_sources(layout, step)
   } else {
     every other: Step {
       if other.target == target { not is_possible(layout, readable, other) }
@@ -181,8 +233,12 @@ fn rest_of_group(layout: Layout, readable: [Bool], group: Group, wanted: Label) 
     }
   }
 
+  claim if result is some(cells) { hold_exactly(layout, cells, others_in(group, wanted)) }
+
   var sources = List<Size>()
-  for label in group.labels() {
+  for at, label in group.labels() {
+    invariant hold_exactly(layout, sources, group.labels()[..at].filter(done => done != wanted))
+
     if label != wanted { sources.push(try readable_copy(layout, readable, label)) }
   }
 

@@ -5,6 +5,7 @@ part of rebuild
 // they've got to.
 spec fn is_progress(layout: Layout, failure: Failure, steps: [Step], readable: [Bool]) -> Bool {
   is_valid_order(layout, failure, steps)
+    and (every step in steps { has_exact_sources(layout, step) })
     and readable.size == layout.cells.size
     and every cell in 0..readable.size {
       readable[cell] == is_readable(layout, failure, steps, cell)
@@ -39,4 +40,34 @@ proof fn finished_order_covers(layout: Layout, failure: Failure, finished: [Step
     // readable too.
     prove not can_follow(layout, failure, finished, last)
   }
+}
+
+proof fn exact_sources_give_target(layout: Layout, ones: Set<Label>, step: Step) {
+  require every group in layout.groups {
+    ones.has(group.parity) == xor_of_blocks(ones, group.members)
+  }
+
+  require has_exact_sources(layout, step)
+  claim xor_of_cells(layout, ones, step.sources) == ones.has(layout.cells[step.target].label)
+
+  spec wanted = layout.cells[step.target].label
+  match step.method {
+    :duplicate => xor_goes_by_label(layout, ones, step.sources, [wanted])
+    :parity(at) => {
+      spec group = layout.groups[at]
+      xor_goes_by_label(layout, ones, step.sources, others_in(group, wanted))
+      xor_without(ones, group.members + [group.parity], wanted)
+    }
+  }
+}
+
+proof fn xor_goes_by_label(layout: Layout, ones: Set<Label>, cells: [Size], labels: [Label]) {
+  require hold_exactly(layout, cells, labels)
+  claim xor_of_cells(layout, ones, cells) == xor_of_blocks(ones, labels)
+}
+
+proof fn xor_without(ones: Set<Label>, labels: [Label], wanted: Label) {
+  require labels.all_distinct(label => label)
+  claim xor_of_blocks(ones, labels.filter(label => label != wanted))
+    == (xor_of_blocks(ones, labels) != (labels.has(wanted) and ones.has(wanted)))
 }
