@@ -1,3 +1,5 @@
+import ./sketch { random_plan }
+
 const mirror = """
   # Two machines.
   file notes = A
@@ -40,3 +42,17 @@ expect refusal("| \u{1b}[2J |") == "line 1: the text has a control character"
 
 expect refusal(mirror + "\nblock size = 9000000000000000 B")
   == "the block size is too large to add up, so give it in a larger unit"
+
+test "a plan reads back as it was drawn, in any style" (seed: u64, as_on_another_system: Bool) {
+  (model, text) = random_plan(seed)
+  plan = Plan.parse(if as_on_another_system { "\u{feff}" + unicode.nfd(text) } else { text })
+  expect plan.layout.disks.map(disk => (disk.machine, disk.name))
+    == model.drives.map(drive => (drive.machine, drive.name))
+  expect plan.layout.cells.map(cell => (cell.label, cell.disk.full_name()))
+    == model.copies().map(((label, drive)) => (label, drive.title()))
+  expect plan.layout.groups.map(group => (group.parity, group.members))
+    == model.parities().map(block => (block.label, block.members))
+  expect plan.files == model.files.map((name, blocks) => File { name, blocks })
+  expect plan.block_size.map(size => "{size.amount.text().without_trailing_zeros()} {size.unit}")
+    == model.block_gigabytes.map(size => "{size} GB")
+}

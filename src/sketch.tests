@@ -1,0 +1,155 @@
+// Writes a model out as a plan's text, in a random mix of the styles that README.md allows.
+import random
+import ./model { Model, pick, random_model, width_of }
+
+// `left` and `right` are the columns of its walls.
+pub data Frame { left: Int, right: Int, text: Text }
+
+// The rows are the machines, the disks and then the blocks.
+pub data Sketch { rows: List<List<Frame>> }
+
+data Border { corner: Char, line: Char }
+
+const walls = ['|', '│', '║', '┃']
+
+const borders = [
+  Border { corner: '+', line: '-' },
+  Border { corner: '+', line: '=' },
+  Border { corner: '|', line: '-' },
+  Border { corner: '┼', line: '─' },
+  Border { corner: '╬', line: '═' },
+]
+
+// Decides where the walls go. Every frame has at least one column to spare.
+pub fn Sketch.of(edit rng: random.Rng, model: Model) -> Sketch {
+  var headings = List<Frame>(), columns = List<Frame>(), edge = rng.below(3)
+  for machine, drives in model.drives.group_by(drive => drive.machine) {
+    left = edge
+    for at, drive in drives {
+      var needed = (drive.labels() + [drive.name]).map(text_width).max() else 0
+      if at == drives.size - 1 { needed = max(needed, text_width(machine) - (edge - left)) }
+      columns.push(Frame { left: edge, right: edge + needed + 2 + rng.below(2), text: drive.name })
+      edge = columns[columns.size - 1].right
+    }
+
+    if rng.chance(0.1) { edge += rng.between(1, 3) }  // A heading may be wider than its disks.
+    headings.push(Frame { left, right: edge, text: machine })
+    if rng.chance(0.4) { edge += rng.between(1, 4) }
+  }
+
+  var rows: List<List<Frame>> = [headings, columns]
+  is_ragged = rng.chance(0.5)
+  for row in 0..model.height() {
+    var frames = List<Frame>()
+    for at, drive in model.drives {
+      if is_ragged and row >= drive.slots.size { continue }
+      text = if drive.slots.get(row) is some(some(label)) { copy label } else { "" }
+      frames.push(Frame { ..columns[at], text })
+    }
+
+    rows.push(frames)
+  }
+
+  Sketch { rows }
+}
+
+// Returns the whole plan, with the legend's lines split between the top and the bottom.
+pub fn Sketch.write(self, edit rng: random.Rng, model: Model) -> Text {
+  legend = legend_lines(edit rng, model)
+  above = rng.below(legend.size + 1)
+  lines = legend[..above] + @drawing_lines(edit rng) + legend[above..]
+  lines.join(pick(edit rng, ["\n", "\n", "\r\n", " \n"])) + pick(edit rng, ["", "\n"])
+}
+
+fn Sketch.drawing_lines(self, edit rng: random.Rng) -> List<Text> {
+  wall = pick(edit rng, walls)
+  border = pick(edit rng, borders)
+  border_chance = pick(edit rng, [0.0, 0.5, 1.0])
+  var lines = List<Text>()
+  for frames in @rows {
+    if rng.chance(border_chance) { lines.push(border_line(frames, border)) }
+    if rng.chance(0.1) { lines.push("  # | a comment | in the drawing |") }
+
+    var canvas = blank_canvas(frames)
+    for frame in frames {
+      canvas[frame.left] = "{wall}"
+      canvas[frame.right] = "{wall}"
+      write_inside(edit rng, edit canvas, frame)
+    }
+
+    // A blank cell may be closed off with a border, beside a neighbor's block.
+    for frame in frames {
+      if frame.text.is_empty() and rng.chance(0.3) { paint_border(edit canvas, frame, border) }
+    }
+
+    lines.push(canvas.join(""))
+  }
+
+  if rng.chance(border_chance) { lines.push(border_line(@rows[@rows.size - 1], border)) }
+  lines
+}
+
+// A canvas has the text of each column of one line.
+fn blank_canvas(frames: [Frame]) -> List<Text> {
+  List.filled<Text>(frames[frames.size - 1].right + 1, " ")
+}
+
+fn write_inside(edit rng: random.Rng, edit canvas: List<Text>, frame: Frame) {
+  var column = frame.left + 1 + rng.below(frame.right - frame.left - text_width(frame.text))
+  for char in frame.text.chars {
+    canvas[column] = "{char}"
+    if width_of(char) == 2 { canvas[column + 1] = "" }
+    column += width_of(char)
+  }
+}
+
+fn paint_border(edit canvas: List<Text>, frame: Frame, border: Border) {
+  for column in frame.left + 1..frame.right { canvas[column] = "{border.line}" }
+  for column in [frame.left, frame.right] { canvas[column] = "{border.corner}" }
+}
+
+fn border_line(frames: [Frame], border: Border) -> Text {
+  var canvas = blank_canvas(frames)
+  for frame in frames { paint_border(edit canvas, frame, border) }
+  canvas.join("")
+}
+
+// The kinds of line are mixed, but the groups keep their order, and so do the files.
+fn legend_lines(edit rng: random.Rng, model: Model) -> List<Text> {
+  var kinds = [
+    model.parities().map(block => entry(edit rng, "parity {block.label}", block.members)),
+    model.files.map((name, labels) => entry(edit rng, "file {name}", labels)),
+    List.filled_by<Text>(rng.below(4), _ => pick(edit rng, ["", "  ", "# file old = Z"])),
+  ]
+  if model.block_gigabytes is some(size) {
+    kinds[2].push(entry(edit rng, "block size", [pick(edit rng, ["{size} GB", "{size}gb"])]))
+  }
+
+  var lines = List<Text>()
+  while kinds.any(kind => not kind.is_empty()) {
+    edit kind = kinds[rng.below(kinds.size)]
+    if not kind.is_empty() { lines.push(kind.remove(0)) }
+  }
+
+  lines
+}
+
+fn entry(edit rng: random.Rng, subject: Str, values: [Text]) -> Text {
+  var line = pick<Text>(edit rng, ["", "", "  "]) + subject + pick(edit rng, [" = ", "=", "\t= "])
+  for at, value in values {
+    if at > 0 { line.add(pick(edit rng, [" ", " + ", "+", ", ", ","])) }
+    line.add(value)
+  }
+
+  line + pick(edit rng, ["", "", "  # or = Z"])
+}
+
+fn text_width(text: Str) -> Int { text.char_list().sum(width_of) }
+
+// Returns a random plan, and its text.
+pub fn random_plan(seed: u64) -> (Model, Text) {
+  var rng = random.new(seed)
+  model = random_model(edit rng)
+  text = Sketch.of(edit rng, model).write(edit rng, model)
+  (model, text)
+}
