@@ -23,6 +23,7 @@
 - A failure is "safe" when it loses no file.
 - Steps go through the drawing row by row, and around again as long as that restores something. A
   block comes from a copy if one is readable by then, and otherwise from the first group that works.
+  Where several copies are readable, a step reads the first in the drawing.
 - Labels and names are case-sensitive, but an accent is the same however it's typed.
 - Machines and files need distinct names. Disks only need to differ within their machine.
 - An empty disk is still tried. A machine with no disk, or a drawing with no block, is refused.

@@ -1,81 +1,41 @@
 // Draws random plans as text, and checks what's printed against a model that's written from the
-// spec. The model gives each block real contents, and carries out the printed steps with XOR.
-import random
+// spec and NOTES.md. The model gives each block real contents, and carries out the printed steps
+// with XOR.
+import ./model { Drive, Model }
+import ./sketch { random_plan }
 
-// A data block has no members.
-data Block { label: Text, members: List<Text>, contents: u64 }
+// One failure, with its name in the summary and the heading of its section.
+data Loss { name: Text, heading: Text, dead: List<Drive> }
 
-data Drive { machine: Text, name: Text, labels: List<Text> = [] }
-
-data Model { blocks: List<Block>, drives: List<Drive>, files: Map<Text, List<Text>> }
-
-fn Drive.title(self) -> Text { "{@machine}:{@name}" }
-
-fn pick_some(edit rng: random.Rng, from: [Block]) -> List<Block> {
-  var shuffled = copy from
-  rng.shuffle(edit shuffled)
-  shuffled.truncate(1 + rng.below(3))
-  shuffled
+fn Model.machine_losses(self) -> List<Loss> {
+  @drives.group_by(drive => drive.machine).map((name, dead) => {
+    Loss {
+      name,
+      heading: "If machine {name} dies ({dead.map(drive => drive.name).join(", ")})",
+      dead,
+    }
+  })
 }
 
-fn random_model(seed: u64) -> Model {
-  var rng = random.new(seed), model = Model { blocks: [], drives: [], files: Map() }
-  for bit in 0..1 + rng.below(6) {
-    model.blocks.push(Block { label: "D{bit}", members: [], contents: 1 << bit })
-    model.files.get_or_insert("f{rng.below(4)}", []).push("D{bit}")
-  }
-
-  for number in 0..rng.below(6) {
-    members = pick_some(edit rng, model.blocks)
-    var contents: u64 = 0
-    for member in members { contents ^= member.contents }
-    model.blocks.push(Block {
-      label: "P{number}",
-      members: members.map(member => member.label),
-      contents,
-    })
-  }
-
-  for machine in 0..1 + rng.below(4) {
-    for disk in 0..1 + rng.below(3) {
-      model.drives.push(Drive { machine: "m{machine}", name: "d{disk}" })
+fn Model.pair_losses(self) -> List<Loss> {
+  var losses = List<Loss>()
+  for at, first in @drives {
+    for second in @drives[at + 1..] {
+      losses.push(Loss {
+        name: "{first.title()} + {second.title()}",
+        heading: "If {first.title()} and {second.title()} die",
+        dead: [first, second],
+      })
     }
   }
 
-  for block in model.blocks + pick_some(edit rng, model.blocks) {
-    at = rng.below(model.drives.size)
-    model.drives[at].labels.push(block.label)
-  }
-
-  model
-}
-
-fn Model.draw(self) -> Text {
-  var text = "|"
-  for machine, drives in @drives.group_by(drive => drive.machine) {
-    text.add("{machine.pad_end(3 * drives.size - 1)}|")
-  }
-
-  text.add("\n|{@drives.map(drive => drive.name).join("|")}|\n")
-  for height in 0..@drives.sum(drive => drive.labels.size) {
-    for drive in @drives { text.add("|{drive.labels.get(height) else "  "}") }
-    text.add("|\n")
-  }
-
-  for block in @blocks {
-    if not block.members.is_empty() {
-      text.add("parity {block.label} = {block.members.join(" ")}\n")
-    }
-  }
-
-  for name, labels in @files { text.add("file {name} = {labels.join(" ")}\n") }
-  text
+  losses
 }
 
 fn Model.recoverable(self, dead: [Drive]) -> Set<Text> {
-  var known = Set.of(@drives.filter(drive => not dead.has(drive)).flat_map(drive => drive.labels))
+  var known = Set.of(@drives.filter(drive => not dead.has(drive)).flat_map(drive => drive.labels()))
   for _ in @blocks {
-    for parity in @blocks.filter(block => not block.members.is_empty()) {
+    for parity in @parities() {
       unknown = (parity.members + [parity.label]).filter(label => not known.has(label))
       if unknown.size == 1 { known.extend(unknown) }
     }
@@ -84,17 +44,154 @@ fn Model.recoverable(self, dead: [Drive]) -> Set<Text> {
   known
 }
 
-// Carries out a section's steps, and returns the places that they wrote, such as "D1 on m0:d2".
+fn Model.is_parity(self, label: Str) -> Bool { @parities().any(block => block.label == label) }
+
+fn Model.unfiled(self) -> List<Text> {
+  Set.of(@copies().map(((label, _)) => label)).keys().filter(label => {
+    not @is_parity(label) and not @files.any((_, labels) => labels.has(label))
+  })
+}
+
+// Each lost file's name, and its missing blocks.
+fn Model.lost_files(self, dead: [Drive]) -> Map<Text, List<Text>> {
+  known = @recoverable(dead)
+  var files = copy @files
+  for label in @unfiled() { files["block {label}"] = [label] }
+  for _, edit labels in files { labels.retain(label => not known.has(label)) }
+  files.filter((_, missing) => not missing.is_empty())
+}
+
+fn Model.space_of(self, count: Int) -> Text {
+  size = if @block_gigabytes is some(each) { " ({(count * each).with_commas()} GB)" } else { "" }
+  "{count} {if count == 1 { "block" } else { "blocks" }}{size}"
+}
+
+fn Model.summary_lines(self) -> List<Text> {
+  usable = @blocks.size - @parities().size
+  parity = @copies().count(((label, _)) => @is_parity(label))
+  extra = @copies().count(((label, _)) => not @is_parity(label)) - usable
+  var lines: List<Text> = [
+    "Usable space: {@space_of(usable)}",
+    "Space taken: {@space_of(@copies().size)} = {usable} data"
+      + " + {extra} extra {if extra == 1 { "copy" } else { "copies" }} + {parity} parity",
+  ]
+  if not @unfiled().is_empty() {
+    lines.push("Data blocks in no file: {@unfiled().join(", ")}")
+  }
+
+  lines
+    + @verdict_lines("Losing one machine", @machine_losses())
+    + @verdict_lines("Losing two disks", @pair_losses())
+}
+
+fn Model.verdict_lines(self, title: Str, losses: [Loss]) -> List<Text> {
+  if losses.is_empty() { return ["", "{title}: nothing to try"] }
+
+  safe = losses.count(loss => @lost_files(loss.dead).is_empty())
+  var lines: List<Text> = ["", "{title}: {safe} of {losses.size} safe"]
+  for loss in losses {
+    lost = @lost_files(loss.dead).keys()
+    lines.push("  {loss.name} {if lost.is_empty() { "safe" } else { "LOSES {lost.join(", ")}" }}")
+  }
+
+  lines
+}
+
+fn Model.section_lines(self, loss: Loss) -> List<Text> {
+  var lines: List<Text> = ["", loss.heading]
+  lost = @lost_files(loss.dead)
+  if lost.is_empty() { lines.push("  No files are lost.") }
+  for name, missing in lost {
+    lines.push("  Lost file: {name} (missing {missing.join(", ")})")
+  }
+
+  known = @recoverable(loss.dead)
+  lost_parity = @parities().map(block => block.label).filter(label => not known.has(label))
+  if not lost_parity.is_empty() { lines.push("  Lost parity: {lost_parity.join(", ")}") }
+
+  steps = @steps(loss.dead)
+  if steps.is_empty() { lines.push("  Nothing to rebuild.") }
+  for at, step in steps { lines.push("  {at + 1}. {step}") }
+  lines
+}
+
+// Goes through the drawing row by row, and around again as long as that restores something.
+fn Model.steps(self, dead: [Drive]) -> List<Text> {
+  copies = @copies()
+  var is_there = copies.map(((_, drive)) => not dead.has(drive)), steps = List<Text>()
+  loop {
+    taken = steps.size
+    for at, (label, drive) in copies {
+      if is_there[at] { continue }
+
+      var first_copies = Map<Text, Text>()
+      for other, (found, on) in copies {
+        if is_there[other] and not first_copies.has(found) {
+          first_copies[found] = "{found} on {on.title()}"
+        }
+      }
+
+      (verb, sources) = @way_to_restore(label, Set.of(first_copies.keys())) else continue
+      steps.push(
+        "{verb} {label} on {drive.title()} from {sources.map(source => first_copies[source]).join(" + ")}"
+      )
+      is_there[at] = true
+    }
+
+    if steps.size == taken { return steps }
+  }
+}
+
+// A block comes from a copy if there is one, and otherwise from the first group that works.
+fn Model.way_to_restore(self, label: Text, known: Set<Text>) -> (Text, List<Text>)? {
+  if known.has(label) { return ("copy", [label]) }
+
+  for parity in @parities() {
+    group = parity.members + [parity.label]
+    if group.filter(block => not known.has(block)) != [label] { continue }
+    if parity.label == label { return ("recompute", parity.members) }
+    return ("solve", group.filter(block => block != label))
+  }
+
+  none
+}
+
+// Takes out the padding that lines up a table. The example's report shows that.
+fn unpadded(printed: Str) -> List<Text> {
+  printed.lines().map(line => {
+    "{if line.starts_with("  ") { "  " } else { "" }}{line.words().list().join(" ")}"
+  })
+}
+
+fn sections_of(plan: Plan) -> List<Text> {
+  var sections = List<Text>()
+  each_section(plan, text => sections.push(text))
+  sections
+}
+
+test "every line of the report matches the model" (seed: u64) {
+  (model, text) = random_plan(seed)
+  plan = Plan.parse(text)
+  expect unpadded(summary(plan)) == model.summary_lines()
+
+  losses = model.machine_losses() + model.pair_losses()
+  sections = sections_of(plan)
+  expect sections.size == losses.size
+  for at, loss in losses { expect unpadded(sections[at]) == model.section_lines(loss) }
+}
+
+// Carries out a section's steps, and returns the places that they wrote, such as "A1 on attic:sda".
 fn Model.follow_steps(self, dead: [Drive], printed: Str) -> List<Text> {
   contents = Map.of(@blocks, block => (block.label, block.contents))
   var stored = Map<Text, u64>(), written = List<Text>()
   for drive in @drives.filter(drive => not dead.has(drive)) {
-    for label in drive.labels { stored["{label} on {drive.title()}"] = contents[label] }
+    for label in drive.labels() { stored["{label} on {drive.title()}"] = contents[label] }
   }
 
   for line in printed.lines() {
     (action, some(sources)) = line.cut_text(" from ") else continue
-    [_, _, label, "on", disk] = action.words().list() else panic("a step has a target")
+    words = action.words().list()
+    [_, _, label, "on", ..] = words else panic("a step has a target")
     var rebuilt: u64 = 0
     for source in sources.split_text(" + ") {
       expect stored.has(source)
@@ -102,55 +199,26 @@ fn Model.follow_steps(self, dead: [Drive], printed: Str) -> List<Text> {
     }
 
     expect rebuilt == contents[label]
-    stored["{label} on {disk}"] = rebuilt
-    written.push("{label} on {disk}")
+    target = words[2..].join(" ")
+    stored[target] = rebuilt
+    written.push(target)
   }
 
   written
 }
 
-// Each failure's name in the summary, and the drives that it takes.
-fn Model.failures(self) -> Map<Text, List<Drive>> {
-  var failures = @drives.group_by(drive => drive.machine)
-  for at, first in @drives {
-    for second in @drives[at + 1..] {
-      failures["{first.title()} + {second.title()}"] = [first, second]
-    }
-  }
-
-  failures
-}
-
-test "the printed report matches the model, and its steps rebuild the right contents" (seed: u64) {
-  model = random_model(seed)
-  plan = Plan.parse(model.draw())
-  printed = summary(plan)
-  expect printed.starts_with(
-    "Usable space: {model.blocks.count(block => block.members.is_empty())} block"
-  )
-
-  var sections = List<Text>(), expected = List<Text>()
-  each_section(plan, text => sections.push(text))
-  expect sections.size == model.failures().size
-  for at, failure in model.failures().entry_list() {
-    dead = failure.value
-    known = model.recoverable(dead)
-    lost = model.files.filter((_, labels) => not labels.all(label => known.has(label))).keys()
-    verdict = if lost.is_empty() { "safe" } else { "LOSES {lost.join(", ")}" }
-    expected.push("{failure.key} {verdict}")
-    for name, _ in model.files {
-      expect sections[at].contains("Lost file: {name} ") == lost.has(name)
-    }
-
-    restorable = dead.flat_map(drive => {
-      drive.labels.filter(label => known.has(label)).map(label => "{label} on {drive.title()}")
+// This doesn't use the model's own steps, so it would catch a mistake in the rules for them too.
+test "the printed steps put the right contents back, for all that can be restored" (seed: u64) {
+  (model, text) = random_plan(seed)
+  sections = sections_of(Plan.parse(text))
+  for at, loss in model.machine_losses() + model.pair_losses() {
+    known = model.recoverable(loss.dead)
+    restorable = loss.dead.flat_map(drive => {
+      drive.labels().filter(label => known.has(label)).map(label => "{label} on {drive.title()}")
     })
 
-    expect model.follow_steps(dead, sections[at]).sorted() == restorable.sorted()
+    expect model.follow_steps(loss.dead, sections[at]).sorted() == restorable.sorted()
   }
-
-  verdict_lines = printed.lines().filter(line => line.starts_with("  "))
-  expect verdict_lines.map(line => line.words().list().join(" ")) == expected
 }
 
 const home: [u8] = embed "../examples/home.txt"
