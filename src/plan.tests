@@ -1,4 +1,6 @@
-import ./sketch { random_plan }
+import random
+import ./model { random_model }
+import ./sketch { Frame, Sketch, random_plan }
 
 const mirror = """
   # Two machines.
@@ -55,4 +57,66 @@ test "a plan reads back as it was drawn, in any style" (seed: u64, as_on_another
   expect plan.files == model.files.map((name, blocks) => File { name, blocks })
   expect plan.block_size.map(size => "{size.amount.text().without_trailing_zeros()} {size.unit}")
     == model.block_gigabytes.map(size => "{size} GB")
+}
+
+// Ways to change one frame of a drawing, so that it's no longer clear what belongs where.
+type Smudge = left_wall_moved_in | right_wall_moved_in | joined_to_next | text_erased
+
+// Returns none if there's no next frame to join, or if the row would be blank and so be skipped.
+fn smudged(sketch: Sketch, row: Int, at: Int, smudge: Smudge) -> Sketch? {
+  var changed = copy sketch
+  edit frames = changed.rows[row]
+  match smudge {
+    :left_wall_moved_in => frames[at].left += 1
+    :right_wall_moved_in => frames[at].right -= 1
+    :joined_to_next => {
+      frames[at].right = (try frames.get(at + 1)).right
+      _ = frames.remove(at + 1)
+    }
+    :text_erased => frames[at].text = ""
+  }
+
+  if frames.all(frame => frame.text.is_empty()) { return none }
+  changed
+}
+
+// Some smudges only give another clear drawing, such as one with a block fewer.
+fn leaves_a_doubt(sketch: Sketch, row: Int, frame: Frame, smudge: Smudge) -> Bool {
+  match (row, smudge) {
+    (0, :joined_to_next) => false
+    (0, :right_wall_moved_in) => sketch.rows[1].any(disk => disk.right == frame.right)
+    (0, _) => true
+    (1, _) => sketch.rows[2..].any(blocks => {
+      blocks.any(block => block.left == frame.left and not block.text.is_empty())
+    })
+    (_, :text_erased) => false
+    else => not frame.text.is_empty()
+  }
+}
+
+// A smudged disk may spoil its place under a heading, the blocks below it, or leave a machine bare.
+fn complaints_about(row: Int) -> List<Text> {
+  no_machine = "isn't wholly under one machine's heading"
+  no_disk = "don't line up with a named disk's"
+  match row {
+    0 => [no_machine]
+    1 => [no_machine, no_disk, "has no disk under it"]
+    else => [no_disk]
+  }
+}
+
+test "a drawing is refused if any one frame leaves a doubt" (seed: u64) {
+  var rng = random.new(seed)
+  model = random_model(edit rng)
+  sketch = Sketch.of(edit rng, model)
+  for row, frames in sketch.rows {
+    for at, frame in frames {
+      for smudge in Smudge.all {
+        if not leaves_a_doubt(sketch, row, frame, smudge) { continue }
+        changed = smudged(sketch, row, at, smudge) else continue
+        message = refusal(changed.write(edit rng, model)) else "accepted"
+        expect complaints_about(row).any(complaint => message.ends_with(complaint))
+      }
+    }
+  }
 }
