@@ -1,5 +1,6 @@
 import random
-import ./model { random_model }
+import ./model { pick, random_model }
+import ./plain_reader { Reading, read_plainly }
 import ./sketch { Frame, Sketch, random_plan }
 
 const mirror = """
@@ -118,5 +119,55 @@ test "a drawing is refused if any one frame leaves a doubt" (seed: u64) {
         expect complaints_about(row).any(complaint => message.ends_with(complaint))
       }
     }
+  }
+}
+
+// Makes one slip of the kind that's made in an editor, to a character or to a whole line.
+fn damaged(edit rng: random.Rng, text: Str) -> Text {
+  if rng.chance(0.25) {
+    var lines = text.split('\n').map(line => "{line}")
+    line = lines.remove(rng.below(lines.size))
+    for _ in 0..rng.below(3) { lines.insert(rng.below(lines.size + 1), line) }
+    return lines.join("\n")
+  }
+
+  var chars = text.char_list()
+  at = rng.below(chars.size + 1)
+  if at < chars.size and rng.chance(0.7) { _ = chars.remove(at) }
+  if rng.chance(0.7) {
+    typed = if rng.chance(0.7) {
+      pick(edit rng, "   |||+-=#,.:\t\nAP10│─箱".char_list())
+    } else {
+      Char(u8(rng.between(0x20, 0x7e)))
+    }
+
+    chars.insert(at, typed)
+  }
+
+  chars.map(char => "{char}").join("")
+}
+
+fn reading_of(text: Str) -> Reading? {
+  plan = Plan.parse(text) catch _ { return none }
+  Reading {
+    disks: plan.layout.disks.map(disk => disk.full_name()),
+    cells: plan.layout.cells.map(cell => "{cell.label} on {cell.disk.full_name()}"),
+    groups: plan.layout.groups.map(group => (group.parity, group.members)),
+    files: plan.files.map(file => (file.name, file.blocks)),
+    size_in_thousandths: plan.block_size.map(size => (size.amount.units, size.unit)),
+  }
+}
+
+test "a damaged plan is refused, or read as what it now says, just as a plain reader has it" (
+  seed: u64,
+) {
+  var rng = random.new(seed)
+  model = random_model(edit rng)
+  intact = Sketch.of(edit rng, model).write(edit rng, model)
+  expect read_plainly(intact) is not none
+  for _ in 0..20 {
+    var text = copy intact
+    for _ in 0..rng.between(1, 3) { text = damaged(edit rng, text) }
+    expect (text, reading_of(text)) == (text, read_plainly(text))
   }
 }

@@ -1,0 +1,168 @@
+// A slow, plain reader of plans, written from README.md and NOTES.md, that says what a damaged plan
+// should mean. It shares no code with the program, and knows only the characters that the random
+// plans and their damage use.
+import ./model { width_of }
+
+// A disk is "machine:name", and a cell is "label on machine:name".
+pub data Reading {
+  disks: List<Text> = [],
+  cells: List<Text> = [],
+  groups: List<(Text, List<Text>)> = [],
+  files: List<(Text, List<Text>)> = [],
+  size_in_thousandths: (Int, Text)? = none,
+}
+
+// Some text between two walls, and the columns that it has to itself.
+data Room { text: Text, columns: List<Int> }
+
+const walls = "|│║┃┼╬"
+const lines_of_borders = "-=─═"
+
+// Returns none if the plan should be refused.
+pub fn read_plainly(text: Str) -> Reading? {
+  var rows = List<List<Room>>(), legend = List<Text>(), has_ended = false
+  for untrimmed in text.split('\n') {
+    line = untrimmed.trim_end()
+    if line.has('\r') { return none }
+
+    first = line.trim().chars.first()
+    if first == '#' { continue }
+    if first is some(char) and is_one_of(char, walls + lines_of_borders + "+") {
+      rooms = try rooms_in(line)
+      if rooms.is_empty() { continue }
+      if has_ended { return none }
+      rows.push(rooms)
+    } else {
+      if first is not none { legend.push(line) }
+      if not rows.is_empty() { has_ended = true }
+    }
+  }
+
+  var reading = Reading {}
+  drawn = try read_drawing(edit reading, rows)
+  for line in legend {
+    if not read_entry(edit reading, line) { return none }
+  }
+
+  if agrees_with_drawing(reading, drawn) { reading } else { none }
+}
+
+fn rooms_in(line: Str) -> List<Room>? {
+  if line.has('\t') { return none }
+
+  chars = line.char_list()
+  var rooms: List<Room> = [Room { text: "", columns: [] }], column = 0
+  for at, char in chars {
+    touches_border = [at - 1, at + 1].any(beside => chars.get(beside) is some('-' | '='))
+    if is_one_of(char, walls) or (char == '+' and touches_border) {
+      rooms.push(Room { text: "", columns: [] })
+    } else {
+      edit room = rooms[rooms.size - 1]
+      room.text.push_char(char)
+      for extra in 0..width_of(char) { room.columns.push(column + extra) }
+    }
+
+    column += width_of(char)
+  }
+
+  // The first and the last are outside the walls.
+  if not is_blank(rooms[0]) or not is_blank(rooms[rooms.size - 1]) { return none }
+  rooms.filter(room => not is_blank(room)).map(room => Room { ..room, text: room.text.trim() })
+}
+
+fn is_blank(room: Room) -> Bool {
+  room.text.chars.all(char => is_one_of(char, lines_of_borders + " :"))
+}
+
+// Returns the labels that are drawn.
+fn read_drawing(edit reading: Reading, rows: [List<Room>]) -> List<Text>? {
+  if rows.size < 3 or has_repeats(rows[0].map(machine => machine.text)) { return none }
+
+  var used = Set<Text>(), drawn = List<Text>()
+  for disk in rows[1] {
+    above = rows[0].filter(machine => disk.columns.all(column => machine.columns.has(column)))
+    [machine] = above else return none
+    used.add(machine.text)
+    reading.disks.push("{machine.text}:{disk.text}")
+  }
+
+  if used.size < rows[0].size or has_repeats(reading.disks) { return none }
+  for block in rows[2..].flat_map(row => row) {
+    disk = try rows[1].find_where(each => each.columns == block.columns)
+    if not is_label(block.text) { return none }
+    drawn.push(block.text)
+    reading.cells.push("{block.text} on {reading.disks[disk]}")
+  }
+
+  drawn
+}
+
+fn is_label(text: Str) -> Bool {
+  rest = text.char_list().filter(char => not is_one_of(char, "_-."))
+  not rest.is_empty()
+    and rest.all(
+      char => char is 'a'..='z' | 'A'..='Z' | '0'..='9' | 'é' | 'ü' or width_of(char) == 2
+    )
+}
+
+// Returns whether the line was understood.
+fn read_entry(edit reading: Reading, line: Str) -> Bool {
+  equals = line.bytes.find('=') else return false
+  subject = words_in(line[..equals], " \t")
+  after = line[equals + 1..]
+  value = after[..after.bytes.find_or_end('#')]
+  blocks = words_in(value, " \t,+")
+  if subject.size == 2 and subject[0] == "parity" {
+    reading.groups.push((subject[1], blocks))
+  } else if subject.size >= 2 and subject[0] == "file" {
+    reading.files.push((subject[1..].join(" "), blocks))
+  } else if subject.join(" ") == "block size" and reading.size_in_thousandths is none {
+    reading.size_in_thousandths = read_size(value.trim()) else return false
+  } else {
+    return false
+  }
+
+  true
+}
+
+fn read_size(text: Str) -> (Int, Text)? {
+  for prefix in ["", "k", "M", "G", "T", "P", "Ki", "Mi", "Gi", "Ti", "Pi"] {
+    lower = text.lower_ascii()
+    number = lower.strip_suffix("{prefix}b".lower_ascii()) else continue
+    (whole, decimals) = number.trim().cut('.')
+    if (decimals else "").size > 3 { continue }
+    thousandths = "{whole}{(decimals else "").pad_end(3, '0')}".to_int() else continue
+    if thousandths > 0 { return (thousandths, "{prefix}B") }
+  }
+
+  none
+}
+
+fn agrees_with_drawing(reading: Reading, drawn: [Text]) -> Bool {
+  parities = reading.groups.map(((parity, _)) => parity)
+  for at, (parity, members) in reading.groups {
+    if not drawn.has(parity) or members.any(member => parities[at..].has(member)) { return false }
+  }
+
+  for (_, blocks) in reading.groups + reading.files {
+    if blocks.is_empty() or has_repeats(blocks) { return false }
+    if not blocks.all(block => drawn.has(block)) { return false }
+  }
+
+  not has_repeats(parities)
+    and not has_repeats(reading.files.map(((name, _)) => name))
+    and not reading.files.any(((_, blocks)) => blocks.any(block => parities.has(block)))
+}
+
+fn words_in(text: Str, separators: Str) -> List<Text> {
+  var words: List<Text> = [""]
+  for char in text.chars {
+    if is_one_of(char, separators) { words.push("") } else { words[words.size - 1].push_char(char) }
+  }
+
+  words.filter(word => not word.is_empty())
+}
+
+fn is_one_of(char: Char, chars: Str) -> Bool { chars.chars.any(each => each == char) }
+
+fn has_repeats(names: [Text]) -> Bool { Set.of(names).size < names.size }
