@@ -125,6 +125,17 @@ fn read_line(number: Int, bytes: [u8]) -> Line {
   claim if succeeds and result is :row(row) { row.line == number }
   claim if succeeds and result is :entry(entry) { entry.line == number }
 
+  // Only a blank line, a comment or a row with nothing in it is passed over.
+  claim if succeeds {
+    decode_line(number, bytes) returns decoded and match result {
+      :blank => unicode.trim(decoded).chars.first() is none
+      :comment => unicode.trim(decoded).chars.first() == '#'
+      :border => Row.parse(number, decoded) returns parsed and parsed.spans.is_empty()
+      :row(row) => Row.parse(number, decoded) returns parsed and parsed == row
+      :entry(entry) => Entry.parse(number, decoded) returns parsed and parsed == entry
+    }
+  }
+
   text = decode_line(number, bytes)
   first = unicode.trim(text).chars.first() else return :blank
   if first == '#' { return :comment }
