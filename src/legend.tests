@@ -13,6 +13,18 @@ test "blocks are separated by spaces, commas or plus signs" {
     == [Group { parity: "P", members: ["A", "B"] }]
 }
 
+test "nothing else separates blocks" {
+  between = Char(u8(each(0x21..0x7f)))
+  if between is '+' | ',' | '#' { return }
+  expect refusal(["parity P = A{between}B"]) == "line 1: 'A{between}B' isn't on any disk"
+}
+
+test "a long group keeps all of its members" {
+  members = List.filled_by<Label>(2_000, at => "D{at}")
+  expect Entry.parse(1, "parity P = {members.join(" + ")}").statement
+    == :parity(Group { parity: "P", members })
+}
+
 test "a file's name can have spaces, and files can share a block" {
   expect legend_of(["file tax returns = A B", "file receipts = B"]).files
     == [File { name: "tax returns", blocks: ["A", "B"] }, File { name: "receipts", blocks: ["B"] }]
