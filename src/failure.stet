@@ -48,10 +48,8 @@ pub fn of_each_pair(disks: [Disk]) -> List<Failure> {
   spec var positions = List<(Int, Int)>()
   for first in 0..disks.size {
     invariant 2 * pairs.size == first * (2 * disks.size - first - 1)
-    invariant are_pairs_before(disks, pairs, positions, first, 0)
 
     for second in first + 1..disks.size {
-      invariant 2 * pairs.size == first * (2 * disks.size - first - 1) + 2 * (second - first - 1)
       invariant are_pairs_before(disks, pairs, positions, first, second)
 
       pairs.push(:pair(disks[first], disks[second]))

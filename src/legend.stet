@@ -135,12 +135,6 @@ pub fn Legend.of(entries: [Entry], drawn: Set<Label>) -> Legend {
   parity_lines = find_parity_lines(entries)
   var legend = Legend {}, file_names = Set<Text>()
   for Entry { line, statement } in entries {
-    invariant every group in legend.groups {
-      group.has_no_repeats() and every label: Label {
-        if group.has(label) { drawn.has(label) }
-      }
-    }
-
     invariant every file in legend.files {
       every block in file.blocks { drawn.has(block) and not parity_lines.has(block) }
     }

@@ -42,7 +42,15 @@ pub fn Plan.loose_blocks(self) -> List<Label> {
   }
 
   var filed = Set<Label>()
-  for file in @files { filed.extend(file.blocks) }
+  for at, file in @files {
+    // Without this, the proof needs a long search.
+    invariant every label: Label {
+      filed.has(label) == @files[..at].any(done => done.blocks.has(label))
+    }
+
+    filed.extend(file.blocks)
+  }
+
   @layout.data_blocks().difference(filed).into_list()
 }
 
@@ -68,8 +76,6 @@ fn read_lines(input: [u8]) -> (List<Row>, List<Entry>) {
   var rows = List<Row>(), entries = List<Entry>(), drawing_has_ended = false
   lines = split_lines(input)
   for index, bytes in lines {
-    invariant are_read_from(lines[..index], rows, entries)
-
     match read_line(index + 1, bytes) {
       :comment | :border => {}
       :row(row) => {

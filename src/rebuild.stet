@@ -175,6 +175,7 @@ fn restore_round(
 
   var restored_any = false
   for cell in 0..layout.cells.size {
+    // Each step that's added keeps the order valid, and the flags in step with it.
     invariant is_progress(layout, failure, steps, readable)
     invariant if restored_any {
       readable.count(is_there => not is_there) < (old readable).count(is_there => not is_there)

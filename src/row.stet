@@ -26,7 +26,6 @@ pub fn Row.parse(line: Int, text: Str) -> Row {
   var spans = List<Span>(), content = "", column = 0
   var last_wall: Int? = none
   for at, symbol in symbols {
-    invariant are_side_by_side(spans)
     invariant if last_wall is some(wall) {
       wall < column and every span in spans { span.right <= wall }
     } else {

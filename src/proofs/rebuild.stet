@@ -55,6 +55,8 @@ proof fn exact_sources_give_target(layout: Layout, ones: Set<Label>, step: Step)
     :duplicate => xor_goes_by_label(layout, ones, step.sources, [wanted])
     :parity(at) => {
       spec group = layout.groups[at]
+
+      // The sources are the group without its target, and the whole group's XOR is zero.
       xor_goes_by_label(layout, ones, step.sources, others_in(group, wanted))
       xor_without(ones, group.members + [group.parity], wanted)
     }
