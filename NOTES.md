@@ -7,15 +7,20 @@
 - **Can blocks differ in size?** The spec gives no sizes, so all blocks are the same size. A larger
   file is drawn as more blocks.
 - **What does a drawing look like?** The spec gives no syntax. README.md has the one that was chosen.
+- **Should a row of blank cells above the blocks be refused?** It's skipped like a border, since it
+  may be padding. So if all the machines' or all the disks' names are left blank, the next row is
+  read as those names.
 
 ## Rules that must always hold
 1. Losing a machine loses every disk under its heading, and no other.
-2. Every machine and every pair of disks is tried.
+2. Every machine and every pair of disks is tried, exactly once.
 3. Each rebuilding step uses only blocks that survived or were restored earlier.
 4. One parity block never restores two unknowns.
 5. I'm told that a file is lost exactly when one of its blocks can't be brought back.
 6. Usable space counts each distinct data block exactly once, and no parity.
 7. If it isn't clear which disk a block is on, or which machine a disk is in, my drawing is refused.
+8. Each rebuilding step gives back what its block held before the failure.
+9. The report is about the plan that I wrote, with no disk, block, group member or file left out.
 
 ## Other rules
 - A dead disk is replaced by an empty one, and every block that can be restored goes back where it

@@ -86,19 +86,46 @@ option or unreadable input, and 3 if the report couldn't be written.
 
 ## What's proved, and what's tested
 
-Proved, for every layout of blocks:
+The proofs start once each line has been cut into its pieces, and stop before the report is worded.
+They don't rule out a panic.
 
-- The lists of failures have every machine and every pair of disks. A machine's failure takes all of
-  its disks and no others.
+Proved about reading a plan:
+
+- Every row and every parity, file or size line is used once, in order. Only blank lines, comments
+  and rows with no text are passed over.
+- The plan has exactly the disks and blocks in those rows. Each disk is in the one machine whose
+  heading spans it, and each block is on the one disk whose walls it shares.
+- Rows that don't line up like that are refused, and so are machines or disks that can't be told
+  apart by name. A drawing's rows that do line up are only refused for a name or a label.
+- The plan has exactly the groups, files and size on the other lines, each with all of its blocks.
+- Those blocks are all drawn. No block is in a group twice, no parity block has two groups of its
+  own or depends on itself, and a file holds only data.
+
+Proved about each failure:
+
+- The lists of failures have each machine and each pair of different disks exactly once, and nothing
+  else. A machine's failure takes all of its disks and no others.
 - Each rebuilding step reads only blocks that survived or were restored earlier.
-- A parity step reads every other block of its group, and one parity block never restores two
-  unknowns, whether in one step or in several.
+- A step reads one copy, or each other block of its group once, and nothing more. So if parity is
+  the XOR of its members, every step gives back the right contents, whatever the blocks hold.
+- One parity block never restores two unknowns, whether in one step or in several.
 - The search ends, and no other order of such steps would have saved a block that it calls lost.
 - A file is lost exactly when one of its blocks is, and every data block counts toward some file.
 - The set of blocks that's counted as usable space has each data block once, and no parity.
-- Once a row has been cut at its walls, each disk gets the machine whose heading spans it, and each
-  block gets the disk whose walls it shares.
 
-Only tested: finding the walls, reading the other lines, refusing mistakes, sizes in bytes, and
-putting the printed report together. One test draws random plans, compares their reports with a
-separate model, and carries out the printed steps with XOR. A script runs 48 disks of 100 blocks.
+Only tested:
+
+- Cutting the text into lines, a row at its walls, and any other line into its words. That includes
+  which characters make a label, the name before an `=`, and reading a size.
+- That valid parity, file and size lines are accepted, that a second drawing is refused, and the
+  wording of each mistake.
+- Which of the valid orders is chosen, and which copy or group a step uses.
+- Putting the report together, with its counts, its sizes in bytes and each step's verb.
+
+The tests draw random plans in many styles. They check that each reads back as it was drawn, and is
+refused once a wall or a name leaves a doubt. After random typos, a plan has to be refused or read
+just as a separate, plain reader has it. Every line of its report is compared with a separate model,
+apart from padding, and the printed steps are carried out with XOR. A script runs 48 disks of 100
+blocks.
+
+Checked at run time: that the block size can be added up over all the blocks, or the plan is refused.
