@@ -1,7 +1,7 @@
 // Reads a whole storage plan, which is a drawing and its legend.
 import unicode
 import ./block_size { BlockSize }
-import ./drawing { Drawing, is_drawn_as }
+import ./drawing { Drawing, has_clear_names, is_drawn_as }
 import ./layout { Label, Layout }
 import ./legend { Entry, File, Legend, is_listed_as }
 import ./mistake { Mistake }
@@ -21,6 +21,7 @@ pub fn Plan.parse(input: [u8]) -> Plan {
   claim if succeeds {
     read_lines(input) returns (rows, entries)
       and is_drawn_as(rows, result.layout.disks, result.layout.cells)
+      and has_clear_names(rows[0], result.layout.disks)
       and is_listed_as(entries, result.layout.groups, result.files, result.block_size)
   }
 
