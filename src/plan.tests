@@ -40,6 +40,22 @@ test "a second drawing isn't taken for more blocks" {
     == "line 5: draw all machines side by side, in one drawing with no blank lines"
 }
 
+const blank_names = "fill in the names here, or remove this row of blank cells"
+
+test "blocks aren't taken for the names of disks that were left blank" {
+  drawing = """
+    +---+---+
+    | a | b |
+    +---+---+
+    {each("|   |   |", "| - | - |")}
+    +---+---+
+    | A | B |
+    | C | C |
+    +---+---+
+    """
+  expect refusal(drawing) == "line 4: {blank_names}"
+}
+
 expect refusal(['\n', 0xff]) == "line 2: the text isn't UTF-8"
 expect refusal("| \u{1b}[2J |") == "line 1: the text has a control character"
 
