@@ -138,6 +138,18 @@ test "a drawing is refused if any one frame leaves a doubt" (seed: u64) {
   }
 }
 
+test "whichever row of names is left blank, no other row is read in its place" (seed: u64) {
+  var rng = random.new(seed)
+  model = random_model(edit rng)
+  var sketch = Sketch.of(edit rng, model)
+  sketch.rows.retain(frames => frames.any(frame => not frame.text.is_empty()))
+  for edit frame in sketch.rows[each(0, 1)] { frame.text = pick(edit rng, [" ", " ", "-", ":"]) }
+
+  // A blank row that shares a box with just one row of text is the same drawing as padding.
+  if sketch.has_border[1] != sketch.has_border[2] { sketch.has_border[3] = false }
+  expect refusal(sketch.write(edit rng, model)) is not none
+}
+
 // Makes one slip of the kind that's made in an editor, to a character or to a whole line.
 fn damaged(edit rng: random.Rng, text: Str) -> Text {
   if rng.chance(0.25) {

@@ -5,8 +5,9 @@ import ./model { Model, pick, random_model, width_of }
 // `left` and `right` are the columns of its walls.
 pub data Frame { left: Int, right: Int, text: Text }
 
-// The rows are the machines, the disks and then the blocks.
-pub data Sketch { rows: List<List<Frame>> }
+// The rows are the machines, the disks and then the blocks. `has_border` says whether there's a
+// border above each row, and then below the last.
+pub data Sketch { rows: List<List<Frame>>, has_border: List<Bool> }
 
 data Border { corner: Char, line: Char }
 
@@ -50,7 +51,8 @@ pub fn Sketch.of(edit rng: random.Rng, model: Model) -> Sketch {
     rows.push(frames)
   }
 
-  Sketch { rows }
+  border_chance = pick(edit rng, [0.0, 0.5, 1.0])
+  Sketch { has_border: List.filled_by(rows.size + 1, _ => rng.chance(border_chance)), rows }
 }
 
 // Returns the whole plan, with the legend's lines split between the top and the bottom.
@@ -64,10 +66,9 @@ pub fn Sketch.write(self, edit rng: random.Rng, model: Model) -> Text {
 fn Sketch.drawing_lines(self, edit rng: random.Rng) -> List<Text> {
   wall = pick(edit rng, walls)
   border = pick(edit rng, borders)
-  border_chance = pick(edit rng, [0.0, 0.5, 1.0])
   var lines = List<Text>()
-  for frames in @rows {
-    if rng.chance(border_chance) { lines.push(border_line(frames, border)) }
+  for row, frames in @rows {
+    if @has_border[row] { lines.push(border_line(frames, border)) }
     if rng.chance(0.1) { lines.push("  # | a comment | in the drawing |") }
 
     var canvas = blank_canvas(frames)
@@ -85,7 +86,7 @@ fn Sketch.drawing_lines(self, edit rng: random.Rng) -> List<Text> {
     lines.push(canvas.join(""))
   }
 
-  if rng.chance(border_chance) { lines.push(border_line(@rows[@rows.size - 1], border)) }
+  if @has_border[@rows.size] { lines.push(border_line(@rows[@rows.size - 1], border)) }
   lines
 }
 
