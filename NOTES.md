@@ -7,9 +7,9 @@
 - **Can blocks differ in size?** The spec gives no sizes, so all blocks are the same size. A larger
   file is drawn as more blocks.
 - **What does a drawing look like?** The spec gives no syntax. README.md has the one that was chosen.
-- **Should a row of blank cells above the blocks be refused?** It's skipped like a border, since it
-  may be padding. So if all the machines' or all the disks' names are left blank, the next row is
-  read as those names.
+- **Should padding around names be refused altogether?** A blank row that shares a box with just one
+  row of text is read as padding. If it was meant as names left blank, the next row is read as those
+  names. So it is if the row of names is left out, or drawn as a border such as `| -- |`.
 
 ## Rules that must always hold
 1. Losing a machine loses every disk under its heading, and no other.

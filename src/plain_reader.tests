@@ -21,6 +21,9 @@ const lines_of_borders = "-=─═"
 // Returns none if the plan should be refused.
 pub fn read_plainly(text: Str) -> Reading? {
   var rows = List<List<Room>>(), legend = List<Text>(), has_ended = false
+
+  // A letter for each line of the drawing: T for text, b for blank cells and - for a border.
+  var outline = ""
   for untrimmed in text.split('\n') {
     line = untrimmed.trim_end()
     if line.has('\r') { return none }
@@ -29,6 +32,7 @@ pub fn read_plainly(text: Str) -> Reading? {
     if first == '#' { continue }
     if first is some(char) and is_one_of(char, walls + lines_of_borders + "+") {
       rooms = try rooms_in(line)
+      outline.add(if rooms.is_empty() { letter_for(line) } else { "T" })
       if rooms.is_empty() { continue }
       if has_ended { return none }
       rows.push(rooms)
@@ -38,6 +42,8 @@ pub fn read_plainly(text: Str) -> Reading? {
     }
   }
 
+  if may_have_blank_names(outline) { return none }
+
   var reading = Reading {}
   drawn = try read_drawing(edit reading, rows)
   for line in legend {
@@ -45,6 +51,22 @@ pub fn read_plainly(text: Str) -> Reading? {
   }
 
   if agrees_with_drawing(reading, drawn) { reading } else { none }
+}
+
+// The line has no text.
+fn letter_for(line: Str) -> Text {
+  for cell in words_in(line, "|│║┃") {
+    is_lone_dash = cell.has(' ') and cell.replace(" ", "").char_count() == 1
+    if cell.chars.any(char => is_one_of(char, lines_of_borders)) and not is_lone_dash { return "-" }
+  }
+
+  "b"
+}
+
+fn may_have_blank_names(outline: Str) -> Bool {
+  letters = outline.replace("-", "")
+  boxes = words_in(outline, "-").map(box => box.replace("b", ""))
+  not letters.starts_with("TT") and boxes.first_items(2) != ["T", "T"]
 }
 
 fn rooms_in(line: Str) -> List<Room>? {

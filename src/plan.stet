@@ -5,7 +5,8 @@ import ./drawing { Drawing, has_clear_names, is_drawn_as }
 import ./layout { Label, Layout }
 import ./legend { Entry, File, Legend, is_listed_as }
 import ./mistake { Mistake }
-import ./row { Row, starts_row }
+import ./outline { Shape, Stripe, check_outline }
+import ./row { Row, has_border_line, starts_row }
 
 pub type Plan {
   pub readonly layout: Layout,
@@ -69,16 +70,18 @@ pub fn Plan.all_files(self) -> List<File> {
   @files + @loose_blocks().map(label => File { name: "block {label}", blocks: [label] })
 }
 
-type Line = blank | comment | border | row(Row) | entry(Entry)
+type Line = blank | comment | no_text(Shape) | row(Row) | entry(Entry)
 
 fn read_lines(input: [u8]) -> (List<Row>, List<Entry>) {
   claim if succeeds { are_read_from(split_lines(input), result.0, result.1) }
 
   var rows = List<Row>(), entries = List<Entry>(), drawing_has_ended = false
+  var stripes = List<Stripe>()
   lines = split_lines(input)
   for index, bytes in lines {
     match read_line(index + 1, bytes) {
-      :comment | :border => {}
+      :comment => {}
+      :no_text(shape) => stripes.push(Stripe { line: index + 1, shape })
       :row(row) => {
         // A second drawing's headings would otherwise be read as blocks on the first one's disks.
         if drawing_has_ended {
@@ -88,6 +91,7 @@ fn read_lines(input: [u8]) -> (List<Row>, List<Entry>) {
           )
         }
 
+        stripes.push(Stripe { line: row.line, shape: :text })
         rows.push(row)
       }
       :entry(entry) => {
@@ -98,6 +102,7 @@ fn read_lines(input: [u8]) -> (List<Row>, List<Entry>) {
     }
   }
 
+  check_outline(stripes)
   (rows, entries)
 }
 
@@ -107,7 +112,7 @@ spec fn are_read_from(lines: [[u8]], rows: [Row], entries: [Entry]) -> Bool {
     read_line(index + 1, bytes) returns line and match line {
       :row(row) => rows.has(row)
       :entry(entry) => entries.has(entry)
-      :blank | :comment | :border => true
+      :blank | :comment | :no_text(_) => true
     }
   })
     and (every at, row in rows {
@@ -137,7 +142,7 @@ fn read_line(number: Int, bytes: [u8]) -> Line {
     decode_line(number, bytes) returns decoded and match result {
       :blank => unicode.trim(decoded).chars.first() is none
       :comment => unicode.trim(decoded).chars.first() == '#'
-      :border => Row.parse(number, decoded) returns parsed and parsed.spans.is_empty()
+      :no_text(_) => Row.parse(number, decoded) returns parsed and parsed.spans.is_empty()
       :row(row) => Row.parse(number, decoded) returns parsed and parsed == row
       :entry(entry) => Entry.parse(number, decoded) returns parsed and parsed == entry
     }
@@ -149,7 +154,8 @@ fn read_line(number: Int, bytes: [u8]) -> Line {
   if not starts_row(first) { return :entry(Entry.parse(number, text)) }
 
   row = Row.parse(number, text)
-  if row.spans.is_empty() { :border } else { :row(row) }
+  if not row.spans.is_empty() { return :row(row) }
+  :no_text(if has_border_line(text) { :border } else { :blank_cells })
 }
 
 // Names end up in the report, so they mustn't be able to control a terminal. They're normalized so

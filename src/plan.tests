@@ -56,6 +56,16 @@ test "blocks aren't taken for the names of disks that were left blank" {
   expect refusal(drawing) == "line 4: {blank_names}"
 }
 
+test "names can be padded with blank rows inside boxes of their own" {
+  plan = Plan.parse("|   |\n| a |\n|   |\n|---|\n|   |\n| 1 |\n|   |\n|---|\n|   |\n| A |")
+  expect plan.layout.cells.map(cell => "{cell.label} on {cell.disk.full_name()}") == ["A on a:1"]
+}
+
+test "with no borders, blank rows can only be below the disks' names" {
+  expect refusal("| a |\n|   |\n| A |\n| B |") == "line 2: {blank_names}"
+  expect refusal("| a |\n| 1 |\n|   |\n| B |") is none
+}
+
 expect refusal(['\n', 0xff]) == "line 2: the text isn't UTF-8"
 expect refusal("| \u{1b}[2J |") == "line 1: the text has a control character"
 

@@ -54,6 +54,15 @@ pub fn Row.parse(line: Int, text: Str) -> Row {
 // Whether a line that begins with this character belongs to a drawing.
 pub fn starts_row(first: Char) -> Bool { first is '|' | '+' | '-' | '=' or is_box_drawing(first) }
 
+// Tells a border from a row of blank cells, in a line that has no spans. A dash with space beside
+// it, as in | - |, stands for a blank.
+pub fn has_border_line(text: Str) -> Bool {
+  unicode.split_where(text, is_upright).any(cell => {
+    cell.chars.any(is_horizontal)
+      and (cell.char_count() == 1 or unicode.trim(cell).char_count() > 1)
+  })
+}
+
 fn outside_walls(line: Int, content: Str) -> Mistake {
   Mistake(line, "'{unicode.trim(content)}' needs a | on each side")
 }
@@ -73,6 +82,10 @@ fn is_border(text: Str) -> Bool {
 }
 
 fn is_box_drawing(char: Char) -> Bool { char is '\u{2500}'..='\u{257f}' }
+
+fn is_upright(char: Char) -> Bool {
+  char is '|' | '│' | '┃' | '║' | '┆' | '┇' | '┊' | '┋' | '╎' | '╏'
+}
 
 fn is_horizontal(char: Char) -> Bool {
   char is '-' | '=' | '─' | '━' | '═' | '┄' | '┅' | '┈' | '┉' | '╌' | '╍'

@@ -11,6 +11,11 @@ test "a border has no spans" {
   expect spans_of(each("+---+===+", "|:--|--:|", "┌──┬──┐", "╚══╧══╝", "-----", "|   |")) == ""
 }
 
+test "a border is told from blank cells" {
+  expect has_border_line(each("+-+", "|-|", "| --- |", "| - - |", "├─┤   │", "-----"))
+  expect not has_border_line(each("|   |", "| - |-  |", "│ : │", "||"))
+}
+
 test "a + is a wall only at the corner of a border" {
   expect spans_of("| A +---+ B |") == "0[A]4 8[B]12"
   expect spans_of("| DS920+ |") == "0[DS920+]9"
