@@ -66,6 +66,12 @@ test "with no borders, blank rows can only be below the disks' names" {
   expect refusal("| a |\n| 1 |\n|   |\n| B |") is none
 }
 
+test "a border of an unknown kind isn't taken for names" {
+  advice = "isn't a name, which needs a letter or a digit, or a border, which is drawn with - or ="
+  expect refusal("| a | b |\n|___|___|\n| 1 | 1 |\n| A | A |") == "line 2: '___' {advice}"
+  expect refusal("|———————|\n| a | b |\n| 1 | 2 |\n| A | A |") == "line 1: '———————' {advice}"
+}
+
 expect refusal(['\n', 0xff]) == "line 2: the text isn't UTF-8"
 expect refusal("| \u{1b}[2J |") == "line 1: the text has a control character"
 
