@@ -202,6 +202,30 @@ fn reading_of(text: Str) -> Reading? {
   }
 }
 
+// The punctuation and symbols of ASCII and Latin-1, and the dashes, bars and shades of Unicode.
+const strokes = [
+  (0x21, 0x2f),
+  (0x3a, 0x40),
+  (0x5b, 0x60),
+  (0x7b, 0x7e),
+  (0xaf, 0xb1),
+  (0xb6, 0xb8),
+  (0x2010, 0x2027),
+  (0x2212, 0x2212),
+  (0x23ba, 0x23bd),
+  (0x2500, 0x259f),
+]
+
+test "a border never changes what a drawing means, whatever it's drawn with" {
+  (low, high) = each(strokes)
+  stroke = Char.of(u32(each(low..=high))) else panic("these are all characters")
+  line = "{stroke}".repeat(3)
+  var lines: List<Text> = ["| a | b |", "| 1 | 2 |", "| A | B |"]
+  intended = reading_of(lines.join("\n"))
+  lines.insert(each(0..=3), each("|{line}|{line}|", "|{line}{stroke}{line}|"))
+  if reading_of(lines.join("\n")) is some(reading) { expect reading == intended }
+}
+
 test "a damaged plan is refused, or read as what it now says, just as a plain reader has it" (
   seed: u64,
 ) {
