@@ -76,9 +76,11 @@ option or unreadable input, and 3 if the report couldn't be written.
 
 - The first row has machines, the second has disks, and the rest have blocks. A heading spans its
   machine's disks, and a block's walls line up with its disk's. Use spaces, not tabs.
-- Walls are `|` or box-drawing characters. Borders are optional, and blank cells hold nothing.
-- Machines and disks need names. A row of blank cells above the disks' names is refused, unless it
-  pads a row of names and borders give both of those rows a box of their own.
+- Walls are `|` or box-drawing characters. Borders are optional, and are drawn with `-`, `=` or
+  box-drawing characters. Blank cells hold nothing.
+- Each machine and disk needs a name, with a letter, a digit or an emoji in it. A row of blank cells
+  above the disks' names is refused, unless it pads a row of names and borders give both of those
+  rows a box of their own.
 - A label is one word of letters, digits, `_`, `-` and `.`. Repeat a label to draw a copy.
 - `parity P = A + B` marks a group, in which any one of P, A and B follows from the others. Groups
   may overlap, but each is solved alone, so two groups over the same blocks don't act as RAID 6.

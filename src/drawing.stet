@@ -58,7 +58,9 @@ pub spec fn touches(one: Span, other: Span) -> Bool {
 
 // Whether each heading is a machine of its own, with a disk, and each disk has a name of its own.
 pub spec fn has_clear_names(headings: Row, disks: [Disk]) -> Bool {
-  headings.spans.all_distinct(heading => heading.text)
+  headings.spans.all(heading => is_name(heading.text))
+    and disks.all(disk => is_name(disk.name))
+    and headings.spans.all_distinct(heading => heading.text)
     and (every heading in headings.spans {
       any disk in disks { disk.machine == heading.text }
     })
@@ -124,6 +126,7 @@ fn check_names(headings: Row, columns: Row, disks: [Disk]) {
 
   var machines = Set<Text>(), full_names = Set<Text>()
   for heading in headings.spans {
+    if not is_name(heading.text) { fail not_a_name(headings.line, heading.text) }
     if not machines.add(heading.text) {
       fail Mistake(headings.line, "two machines are called '{heading.text}'")
     }
@@ -134,10 +137,18 @@ fn check_names(headings: Row, columns: Row, disks: [Disk]) {
   }
 
   for disk in disks {
+    if not is_name(disk.name) { fail not_a_name(columns.line, disk.name) }
     if not full_names.add(disk.full_name()) {
       fail Mistake(columns.line, "two disks are called '{disk.full_name()}'")
     }
   }
+}
+
+fn not_a_name(line: Int, text: Str) -> Mistake {
+  Mistake(
+    line,
+    "'{text}' isn't a name, which needs a letter or a digit, or a border, which is drawn with - or =",
+  )
 }
 
 fn read_cells(columns: Row, disks: [Disk], row: Row) -> List<Cell> {
@@ -171,6 +182,16 @@ fn read_cells(columns: Row, disks: [Disk], row: Row) -> List<Cell> {
 
     Cell { disk: disks[disk], label: block.text }
   })
+}
+
+// Text such as ___ or ~~~ is meant as a border. As a name, it would push every row below it down.
+fn is_name(text: Str) -> Bool { text.chars.any(char => is_word_char(char) or is_emoji(char)) }
+
+const emoji_ranges: List<Int> =
+  unicode.property_ranges("Extended_Pictographic") else panic("Unicode has this property")
+
+fn is_emoji(char: Char) -> Bool {
+  emoji_ranges.chunks(2).any(range => range[0] <= Int(char) <= range[1])
 }
 
 // A' and (A) are refused. Someone who meant them as copies of A would be told that they had more

@@ -43,6 +43,11 @@ test "a drawing needs a block" {
     == "expected a drawing with a row of machines, a row of disks and then blocks"
 }
 
+test "a name has a letter, a digit or an emoji" {
+  expect ["a", "C:", "#2", "(old)", "書斎", "①", "🍓", "🖥"].all(is_name)
+  expect not ["?", "___", "~ ~", "▀▀", "\u{200b}"].any(is_name)
+}
+
 test "a label is one word" {
   expect ["A1", "7", "tax-2", "a_b.c", "写真", "हिंदी", "P₁"].all(is_label)
   expect not ["A B", "A'", "(A)", "A,B", "...", "A\u{200b}"].any(is_label)

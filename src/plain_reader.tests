@@ -100,6 +100,8 @@ fn is_blank(room: Room) -> Bool {
 fn read_drawing(edit reading: Reading, rows: [List<Room>]) -> List<Text>? {
   if rows.size < 3 or has_repeats(rows[0].map(machine => machine.text)) { return none }
 
+  if not (rows[0] + rows[1]).all(room => room.text.chars.any(is_letter_or_digit)) { return none }
+
   var used = Set<Text>(), drawn = List<Text>()
   for disk in rows[1] {
     above = rows[0].filter(machine => disk.columns.all(column => machine.columns.has(column)))
@@ -121,10 +123,11 @@ fn read_drawing(edit reading: Reading, rows: [List<Room>]) -> List<Text>? {
 
 fn is_label(text: Str) -> Bool {
   rest = text.char_list().filter(char => not is_one_of(char, "_-."))
-  not rest.is_empty()
-    and rest.all(
-      char => char is 'a'..='z' | 'A'..='Z' | '0'..='9' | 'é' | 'ü' or width_of(char) == 2
-    )
+  not rest.is_empty() and rest.all(is_letter_or_digit)
+}
+
+fn is_letter_or_digit(char: Char) -> Bool {
+  char is 'a'..='z' | 'A'..='Z' | '0'..='9' | 'é' | 'ü' or width_of(char) == 2
 }
 
 // Returns whether the line was understood.
