@@ -40,6 +40,25 @@ test "a second drawing isn't taken for more blocks" {
     == "line 5: draw all machines side by side, in one drawing with no blank lines"
 }
 
+const second_drawing = "draw all machines side by side, in one drawing with no blank lines"
+
+test "a machine in a box under another isn't taken for more blocks" {
+  drawing = """
+    +-------+
+    | attic |
+    | sda   |
+    | A     |
+    +-------+
+    # The other one.
+    +-------+
+    | desk  |
+    | sda   |
+    | A     |
+    +-------+
+    """
+  expect refusal(drawing) == "line 8: {second_drawing}"
+}
+
 const blank_names = "fill in the names here, or remove this row of blank cells"
 
 test "blocks aren't taken for the names of disks that were left blank" {
