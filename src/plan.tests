@@ -185,6 +185,25 @@ test "whichever row of names is left blank, no other row is read in its place" (
   expect refusal(sketch.write(edit rng, model)) is not none
 }
 
+test "of two boxed drawings, the lower is refused as a second one, whatever is between" (
+  seed: u64,
+) {
+  var rng = random.new(seed)
+  model = random_model(edit rng)
+  upper = Sketch.of(edit rng, model)
+
+  // The same shape again is the likeliest to pass for more blocks.
+  other_model = random_model(edit rng)
+  lower = each(upper, Sketch.of(edit rng, other_model))
+  var lines = upper.boxed_lines(edit rng)
+  for _ in 0..rng.below(3) {
+    lines.push(pick(edit rng, ["# more", "+---+", "", "block size = 1 TB"]))
+  }
+
+  lines.append(lower.boxed_lines(edit rng))
+  expect (refusal(lines.join("\n")) else "accepted").ends_with(second_drawing)
+}
+
 // Makes one slip of the kind that's made in an editor, to a character or to a whole line.
 fn damaged(edit rng: random.Rng, text: Str) -> Text {
   if rng.chance(0.25) {

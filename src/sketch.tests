@@ -63,6 +63,18 @@ pub fn Sketch.write(self, edit rng: random.Rng, model: Model) -> Text {
   lines.join(pick(edit rng, ["\n", "\n", "\r\n", " \n"])) + pick(edit rng, ["", "\n"])
 }
 
+// Returns the drawing alone, with a border along its top and its bottom that has corners.
+pub fn Sketch.boxed_lines(self, edit rng: random.Rng) -> List<Text> {
+  border = pick(edit rng, borders.filter(style => style.corner != '|'))
+  var inside = copy self
+  inside.has_border[0] = false
+  inside.has_border[@rows.size] = false
+  var lines = inside.drawing_lines(edit rng)
+  lines.insert(0, border_line(@rows[0], border))
+  lines.push(border_line(@rows[@rows.size - 1], border))
+  lines
+}
+
 fn Sketch.drawing_lines(self, edit rng: random.Rng) -> List<Text> {
   wall = pick(edit rng, walls)
   border = pick(edit rng, borders)
