@@ -34,7 +34,8 @@
 - An empty disk is still tried. A machine with no disk, or a drawing with no block, is refused.
 - Machines may be drawn with gaps between them, and disks may end at different heights.
 - A plan has one drawing, which a blank line or a parity, file or size line ends. A later row is
-  refused. Until then, every row below the disks' names is read as blocks.
+  refused. So is a box of three or more rows below the first blocks, with its own top edge straight
+  under the bottom edge of another. Otherwise, every row below the disks' names is read as blocks.
 - Parity, file and size lines go above or below the drawing, and may end with a `#` comment. Their
   blocks are separated by spaces, commas or `+`, have to be drawn, and can't be listed twice.
 - A parity block has one group of its own. It can be a member of groups on later lines, but not part

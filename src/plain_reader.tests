@@ -22,7 +22,8 @@ const lines_of_borders = "-=─═"
 pub fn read_plainly(text: Str) -> Reading? {
   var rows = List<List<Room>>(), legend = List<Text>(), has_ended = false
 
-  // A letter for each line of the drawing: T for text, b for blank cells and - for a border.
+  // A letter for each line of the drawing: T for text, b for blank cells, - for a border that has
+  // upright walls, and = for one that hasn't.
   var outline = ""
   for untrimmed in text.split('\n') {
     line = untrimmed.trim_end()
@@ -42,7 +43,7 @@ pub fn read_plainly(text: Str) -> Reading? {
     }
   }
 
-  if may_have_blank_names(outline) { return none }
+  if may_have_blank_names(outline) or has_second_box(outline) { return none }
 
   var reading = Reading {}
   drawn = try read_drawing(edit reading, rows)
@@ -57,16 +58,28 @@ pub fn read_plainly(text: Str) -> Reading? {
 fn letter_for(line: Str) -> Text {
   for cell in words_in(line, "|│║┃") {
     is_lone_dash = cell.has(' ') and cell.replace(" ", "").char_count() == 1
-    if cell.chars.any(char => is_one_of(char, lines_of_borders)) and not is_lone_dash { return "-" }
+    if cell.chars.any(char => is_one_of(char, lines_of_borders)) and not is_lone_dash {
+      return if cell == line { "=" } else { "-" }
+    }
   }
 
   "b"
 }
 
 fn may_have_blank_names(outline: Str) -> Bool {
-  letters = outline.replace("-", "")
-  boxes = words_in(outline, "-").map(box => box.replace("b", ""))
+  letters = outline.replace("-", "").replace("=", "")
+  boxes = words_in(outline, "-=").map(box => box.replace("b", ""))
   not letters.starts_with("TT") and boxes.first_items(2) != ["T", "T"]
+}
+
+fn has_second_box(outline: Str) -> Bool {
+  var rows_above = 0
+  for box in outline.split_text("==") {
+    if rows_above >= 3 and box.count("T") >= 3 { return true }
+    rows_above += box.count("T")
+  }
+
+  false
 }
 
 fn rooms_in(line: Str) -> List<Room>? {

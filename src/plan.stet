@@ -5,8 +5,8 @@ import ./drawing { Drawing, has_clear_names, is_drawn_as }
 import ./layout { Label, Layout }
 import ./legend { Entry, File, Legend, is_listed_as }
 import ./mistake { Mistake }
-import ./outline { Shape, Stripe, check_outline }
-import ./row { Row, has_border_line, starts_row }
+import ./outline { Shape, Stripe, check_outline, second_drawing }
+import ./row { Row, shape_without_text, starts_row }
 
 pub type Plan {
   pub readonly layout: Layout,
@@ -84,12 +84,7 @@ fn read_lines(input: [u8]) -> (List<Row>, List<Entry>) {
       :no_text(shape) => stripes.push(Stripe { line: index + 1, shape })
       :row(row) => {
         // A second drawing's headings would otherwise be read as blocks on the first one's disks.
-        if drawing_has_ended {
-          fail Mistake(
-            row.line,
-            "draw all machines side by side, in one drawing with no blank lines",
-          )
-        }
+        if drawing_has_ended { fail second_drawing(row.line) }
 
         stripes.push(Stripe { line: row.line, shape: :text })
         rows.push(row)
@@ -154,8 +149,7 @@ fn read_line(number: Int, bytes: [u8]) -> Line {
   if not starts_row(first) { return :entry(Entry.parse(number, text)) }
 
   row = Row.parse(number, text)
-  if not row.spans.is_empty() { return :row(row) }
-  :no_text(if has_border_line(text) { :border } else { :blank_cells })
+  if row.spans.is_empty() { :no_text(shape_without_text(text)) } else { :row(row) }
 }
 
 // Names end up in the report, so they mustn't be able to control a terminal. They're normalized so

@@ -40,7 +40,7 @@ test "a second drawing isn't taken for more blocks" {
     == "line 5: draw all machines side by side, in one drawing with no blank lines"
 }
 
-const second_drawing = "draw all machines side by side, in one drawing with no blank lines"
+const side_by_side = "draw all machines side by side, in one drawing with no blank lines"
 
 test "a machine in a box under another isn't taken for more blocks" {
   drawing = """
@@ -56,7 +56,26 @@ test "a machine in a box under another isn't taken for more blocks" {
     | A     |
     +-------+
     """
-  expect refusal(drawing) == "line 8: {second_drawing}"
+  expect refusal(drawing) == "line 8: {side_by_side}"
+}
+
+test "names and blocks can each have a box of their own" {
+  boxes = ["a", "1", "A", "B", "C", "D"].map(text => "+---+\n| {text} |\n+---+")
+  expect Plan.parse(boxes.join("\n")).layout.data_blocks().keys() == ["A", "B", "C", "D"]
+}
+
+test "disks that end one after another don't end the drawing" {
+  drawing = """
+    | a         |
+    | 1 | 2 | 3 |
+    | A | B | C |
+    +---+   |   |
+        +---+   |
+            | D |
+            | E |
+            | F |
+    """
+  expect Plan.parse(drawing).layout.cells.size == 6
 }
 
 const blank_names = "fill in the names here, or remove this row of blank cells"
@@ -201,7 +220,7 @@ test "of two boxed drawings, the lower is refused as a second one, whatever is b
   }
 
   lines.append(lower.boxed_lines(edit rng))
-  expect (refusal(lines.join("\n")) else "accepted").ends_with(second_drawing)
+  expect (refusal(lines.join("\n")) else "accepted").ends_with(side_by_side)
 }
 
 // Makes one slip of the kind that's made in an editor, to a character or to a whole line.

@@ -1,6 +1,7 @@
 // Cuts one line of a drawing at its walls.
 import unicode
 import ./mistake { Mistake }
+import ./outline { Shape }
 
 // The text between two walls. Walls are placed by screen column, so that what lines up for the
 // person drawing lines up here too.
@@ -54,13 +55,16 @@ pub fn Row.parse(line: Int, text: Str) -> Row {
 // Whether a line that begins with this character belongs to a drawing.
 pub fn starts_row(first: Char) -> Bool { first is '|' | '+' | '-' | '=' or is_box_drawing(first) }
 
-// Tells a border from a row of blank cells, in a line that has no spans. A dash with space beside
-// it, as in | - |, stands for a blank.
-pub fn has_border_line(text: Str) -> Bool {
-  unicode.split_where(text, is_upright).any(cell => {
-    cell.chars.any(is_horizontal)
-      and (cell.char_count() == 1 or unicode.trim(cell).char_count() > 1)
-  })
+// The shape of a line that has no spans.
+pub fn shape_without_text(text: Str) -> Shape {
+  pieces = unicode.split_where(text, is_upright)
+  if not pieces.any(has_stroke) { :blank_cells } else if pieces.size > 1 { :divider } else { :edge }
+}
+
+// A lone dash with space beside it, as in | - |, stands for a blank.
+fn has_stroke(piece: Str) -> Bool {
+  piece.chars.any(is_horizontal)
+    and (piece.char_count() == 1 or unicode.trim(piece).char_count() > 1)
 }
 
 fn outside_walls(line: Int, content: Str) -> Mistake {

@@ -12,8 +12,9 @@ test "a border has no spans" {
 }
 
 test "a border is told from blank cells" {
-  expect has_border_line(each("+-+", "|-|", "| --- |", "| - - |", "├─┤   │", "-----"))
-  expect not has_border_line(each("|   |", "| - |-  |", "│ : │", "||"))
+  expect shape_without_text(each("+-+", "└─┘  └─┘", "-----")) == :edge
+  expect shape_without_text(each("|-|", "| --- |", "| - - |", "├─┤   │")) == :divider
+  expect shape_without_text(each("|   |", "| - |-  |", "│ : │", "||")) == :blank_cells
 }
 
 test "a + is a wall only at the corner of a border" {

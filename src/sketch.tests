@@ -90,8 +90,10 @@ fn Sketch.drawing_lines(self, edit rng: random.Rng) -> List<Text> {
       write_inside(edit rng, edit canvas, frame)
     }
 
-    // A blank cell may be closed off with a border, beside a neighbor's block.
-    for frame in frames {
+    // A blank cell may be closed off with a border, beside a neighbor's block. A wholly blank row
+    // keeps its last wall, or it would be the edge of a box, and could open a second drawing.
+    is_blank = frames.all(frame => frame.text.is_empty())
+    for frame in frames[..frames.size - Int(is_blank)] {
       if frame.text.is_empty() and rng.chance(0.3) { paint_border(edit canvas, frame, border) }
     }
 
