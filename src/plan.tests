@@ -110,6 +110,13 @@ test "a border of an unknown kind isn't taken for names" {
   expect refusal("|———————|\n| a | b |\n| 1 | 2 |\n| A | A |") == "line 1: '———————' {advice}"
 }
 
+test "a file can't have the name that the report gives a block in no file" {
+  drawing = "| a | b |\n| 1 | 1 |\n| A | B |\n"
+  expect refusal(drawing + "file block A = B")
+    == "'block A' is how the report names a block that's in no file, so give that file another name"
+  expect refusal(drawing + "file block A = A") is none
+}
+
 expect refusal(['\n', 0xff]) == "line 2: the text isn't UTF-8"
 expect refusal("| \u{1b}[2J |") == "line 1: the text has a control character"
 
