@@ -26,6 +26,9 @@ pub fn Plan.parse(input: [u8]) -> Plan {
       and is_listed_as(entries, result.layout.groups, result.files, result.block_size)
   }
 
+  // A name in the report stands for just one file, or for one block that's in no file.
+  claim if succeeds { result.all_files().all_distinct(file => file.name) }
+
   (rows, entries) = read_lines(input)
   drawing = Drawing.parse(rows)
   legend = Legend.of(entries, Set.of(drawing.cells.map(cell => cell.label)))
