@@ -40,7 +40,7 @@
   blocks are separated by spaces, commas or `+`, have to be drawn, and can't be listed twice.
 - A parity block has one group of its own. It can be a member of groups on later lines, but not part
   of a file.
-- Files may share a block.
+- Files may share a block. A file can't be called `block A` while a data block A is in no file.
 - A block size has up to three decimals and a unit from B to PB or PiB. Totals stay in that unit, and
   a size whose total is too large to hold is refused.
 - A plan is UTF-8 with no control characters. Only its first mistake is reported.

@@ -37,7 +37,24 @@ pub fn Plan.parse(input: [u8]) -> Plan {
   }
 
   layout = Layout.new(drawing.disks, drawing.cells, legend.groups)
-  Plan { layout, files: legend.files, block_size: legend.block_size }
+  plan = Plan { layout, files: legend.files, block_size: legend.block_size }
+  check_reported_names(plan.all_files())
+  plan
+}
+
+// The legend's files already differ, so a clash is with the name that a loose block is given.
+fn check_reported_names(files: [File]) {
+  claim succeeds == files.all_distinct(file => file.name)
+
+  var names = Set<Text>()
+  for file in files {
+    if not names.add(file.name) {
+      fail Mistake(
+        none,
+        "'{file.name}' is how the report names a block that's in no file, so give that file another name",
+      )
+    }
+  }
 }
 
 // The data blocks that no file line names.
