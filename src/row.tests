@@ -32,6 +32,11 @@ test "text outside the walls is refused, and so is a tab" {
   expect spans_of("\t| A |") == "line 7: use spaces in the drawing, since a tab has no fixed width"
 }
 
+test "a wall that has a mark joined to it isn't taken for part of a name" {
+  expect spans_of(each("| a |\u{fe0f} b |", "| a │\u{301} b |", "| a \u{600}| b |"))
+    == "line 7: a wall has an accent or an invisible character joined to it, so type it again"
+}
+
 test "every kind of wall is one column wide" {
   for code in [Int('|'), Int('+')] + List.filled_by(0x80, at => 0x2500 + at) {
     wall = Char.of(u32(code)) else panic("these are all characters")
