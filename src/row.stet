@@ -10,6 +10,7 @@ pub data Span { left: Int, right: Int, text: Text }
 // Spans that are blank or only hold a border are left out.
 pub type Row { pub readonly line: Int, pub readonly spans: List<Span> }
   claim are_side_by_side(@spans)
+  claim every span in @spans { not span.text.chars.any(is_wall_char) }
 
 // Whether the spans run from left to right and don't overlap, so that no column is in two of them.
 pub spec fn are_side_by_side(spans: [Span]) -> Bool {
@@ -77,7 +78,11 @@ fn is_wall(symbols: [Str], at: Size) -> Bool {
     return [at - 1, at + 1].any(beside => symbols.get(beside) is some("-" | "="))
   }
 
-  symbols[at].chars.all(char => char == '|' or (is_box_drawing(char) and not is_horizontal(char)))
+  symbols[at].chars.all(is_wall_char)
+}
+
+fn is_wall_char(char: Char) -> Bool {
+  char == '|' or (is_box_drawing(char) and not is_horizontal(char))
 }
 
 // The colon is for the rule under the first row of a Markdown table.
