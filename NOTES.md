@@ -32,6 +32,7 @@
 - Labels and names are case-sensitive, but an accent is the same however it's typed.
 - Machines and files need distinct names. Disks only need to differ within their machine.
 - An empty disk is still tried. A machine with no disk, or a drawing with no block, is refused.
+- A wall with an accent or an invisible character joined to it is refused.
 - Machines may be drawn with gaps between them, and disks may end at different heights.
 - A plan has one drawing, which a blank line or a parity, file or size line ends. A later row is
   refused. So is a box of three or more rows below the first blocks, with its own top edge straight

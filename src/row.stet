@@ -37,7 +37,7 @@ pub fn Row.parse(line: Int, text: Str) -> Row {
     if is_wall(symbols, at) {
       if not is_border(content) {
         left = last_wall else fail outside_walls(line, content)
-        spans.push(Span { left, right: column, text: unicode.trim(content) })
+        spans.push(Span { left, right: column, text: text_of_span(line, content) })
       }
 
       last_wall = column
@@ -66,6 +66,21 @@ pub fn shape_without_text(text: Str) -> Shape {
 fn has_stroke(piece: Str) -> Bool {
   piece.chars.any(is_horizontal)
     and (piece.char_count() == 1 or unicode.trim(piece).char_count() > 1)
+}
+
+// A wall that shares a symbol with another character isn't cut at, though it still looks like one.
+fn text_of_span(line: Int, content: Str) -> Text {
+  claim if succeeds { not result.chars.any(is_wall_char) }
+
+  text = unicode.trim(content)
+  if text.chars.any(is_wall_char) {
+    fail Mistake(
+      line,
+      "a wall has an accent or an invisible character joined to it, so type it again",
+    )
+  }
+
+  text
 }
 
 fn outside_walls(line: Int, content: Str) -> Mistake {
