@@ -87,6 +87,12 @@ pub fn Plan.all_files(self) -> List<File> {
     every block in file.blocks { @layout.is_data(block) }
   }
 
+  // Nothing else can be reported lost.
+  claim every file in result {
+    @files.has(file)
+      or (file.blocks.size == 1 and not @files.any(listed => listed.blocks.has(file.blocks[0])))
+  }
+
   @files + @loose_blocks().map(label => File { name: "block {label}", blocks: [label] })
 }
 
