@@ -70,7 +70,8 @@ Each step writes a block to the disk that replaces a dead one. `copy` reads anot
 gets a missing member from the rest of its group, and `recompute` makes parity from its members.
 
 The exit code is 0 after a report, even one with losses, 1 for a mistake in the plan, 2 for a wrong
-option or unreadable input, and 3 if the report couldn't be written.
+option or unreadable input, and 3 if the report couldn't be written. If a pipe's reader stops
+early, as `head` does, the command ends quietly with 141.
 
 ## Drawing a plan
 
@@ -86,6 +87,7 @@ option or unreadable input, and 3 if the report couldn't be written.
   may overlap, but each is solved alone, so two groups over the same blocks don't act as RAID 6.
 - `file NAME = A B` names a file. A data block that's in no file is reported as `block A`.
 - `block size = 500 GB` is optional. All blocks are the same size.
+- Draw all machines side by side, with one row for each name. Every row below those is blocks.
 - A line that starts with `#` is a comment.
 
 ## What's proved, and what's tested
@@ -99,8 +101,9 @@ Proved about reading a plan:
   and rows with no text are passed over.
 - The plan has exactly the disks and blocks in those rows. Each disk is in the one machine whose
   heading spans it, and each block is on the one disk whose walls it shares.
-- Rows that don't line up like that are refused, and so are machines or disks that can't be told
-  apart by name. A drawing's rows that do line up are only refused for a name or a label.
+- Rows that don't line up like that are refused, and so are two machines, or two disks of a machine,
+  whose names have exactly the same characters. Once rows are taken as one drawing and line up,
+  they're only refused for a name or a label.
 - The plan has exactly the groups, files and size on the other lines, each with all of its blocks.
 - Those blocks are all drawn. No block is in a group twice, no parity block has two groups of its
   own or depends on itself, and a file holds only data.
@@ -115,14 +118,16 @@ Proved about each failure:
 - One parity block never restores two unknowns, whether in one step or in several.
 - The search ends, and no other order of such steps would have saved a block that it calls lost.
 - A file is lost exactly when one of its blocks is, and every data block counts toward some file.
+  Only the listed files, and the data blocks that are in none of them, can be called lost.
 - The set of blocks that's counted as usable space has each data block once, and no parity.
 
 Only tested:
 
 - Cutting the text into lines, a row at its walls, and any other line into its words. That includes
-  which characters make a label, the name before an `=`, and reading a size.
-- That valid parity, file and size lines are accepted, that a second drawing is refused, and the
-  wording of each mistake.
+  which characters make a name or a label, the words before an `=`, and reading a size.
+- That valid parity, file and size lines are accepted, and the wording of each mistake.
+- That a blank row of names is refused, and so is a second drawing that's set apart from the first
+  or has its own box. NOTES.md has the drawings in which these can't be seen.
 - Which of the valid orders is chosen, and which copy or group a step uses.
 - Putting the report together, with its counts, its sizes in bytes and each step's verb.
 
@@ -132,4 +137,5 @@ just as a separate, plain reader has it. Every line of its report is compared wi
 apart from padding, and the printed steps are carried out with XOR. A script runs 48 disks of 100
 blocks.
 
-Checked at run time: that the block size can be added up over all the blocks, or the plan is refused.
+Checked on every run, and the plan is refused otherwise: the block size can be added up over all the
+blocks, no name has a wall inside it, and no two things that can be called lost share a name.
