@@ -4,7 +4,7 @@
 - **Should two parity blocks over the same group restore two missing members, as RAID 6 does?** The
   spec gives a parity block one missing member, so groups are never solved together. Such a plan is
   reported as losing files that real RAID 6 would keep, which is the safe way to be wrong.
-  Likewise, with `P = A B` and `Q = A B C`, C is called lost along with A and B, though P + Q gives it.
+  Likewise, with `P = A B` and `Q = A B C`, C is lost along with A and B, though P + Q gives it.
 - **Can blocks differ in size?** The spec gives no sizes, so all blocks are the same size. A larger
   file is drawn as more blocks.
 - **What does a drawing look like?** The spec gives no syntax. README.md has the one that was chosen.
@@ -12,14 +12,15 @@
   row of text is read as padding. If it was meant as names left blank, the next row is read as those
   names. So it is if the row of names is left out, or drawn as a border such as `| -- |`.
 - **Should every data block have to be in a file?** Some drawings can't be told from ones with more
-  blocks: a machine under another with a shared border or none, a title above the machines, or a
-  disk's size on a line under its name. Where the walls line up, their words count as usable space,
-  and only the line "Data blocks in no file" shows it. Requiring file lines would refuse them.
+  blocks: a machine under another with a shared border, no border or a box for each row, a title
+  above the machines, or a disk's size on a line under its name. Where the walls line up, names count
+  as usable space, and only the line "Data blocks in no file" shows it. Requiring file lines would
+  refuse them.
 - **Should names and labels that look alike be refused?** They're compared character by character.
   So a Latin A, a Cyrillic А and the `--A--` in `+--A--+` are three blocks, and two machines' names
   may differ by just an invisible character.
-- **Should a file's name be allowed a comma?** It is, so the summary's `LOSES a, b` may be one file or
-  two. The failure's own section has a line for each.
+- **Should a file's name be allowed a comma?** It is, so the summary's `LOSES a, b` may be one file
+  or two. The failure's own section has a line for each.
 
 ## Rules that must always hold
 1. Losing a machine loses every disk under its heading, and no other.
