@@ -10,26 +10,38 @@ pub fn Disk.full_name(self) -> Text { "{@machine}:{@name}" }
 // One copy of a block, on one disk.
 pub data Cell { disk: Disk, label: Label }
 
-// A parity block and the blocks that it covers. Any one of them follows from all the others.
-pub data Group { parity: Label, members: List<Label> }
+// Parity blocks and the members that they cover. As in Reed-Solomon, each parity block can stand in
+// for any one member.
+pub data Group { parities: List<Label>, members: List<Label> }
 
-pub fn Group.has(self, label: Label) -> Bool { @parity == label or @members.has(label) }
+pub fn Group.has(self, label: Label) -> Bool { @parities.has(label) or @members.has(label) }
 
-pub fn Group.labels(self) -> List<Label> { @members + [@parity] }
+pub fn Group.labels(self) -> List<Label> { @members + @parities }
 
-// Whether no block is in the group twice, either as two members or as its own parity.
+// Whether no block is in the group twice, as a member or as parity.
 pub spec fn Group.has_no_repeats(self) -> Bool {
-  @members.all_distinct(label => label) and not @members.has(@parity)
+  @members.all_distinct(label => label)
+    and @parities.all_distinct(label => label)
+    and every member in @members { not @parities.has(member) }
+}
+
+// Whether no block is the parity of two groups.
+pub spec fn share_no_parity(groups: [Group]) -> Bool {
+  every at, group in groups {
+    every earlier in groups[..at] {
+      every parity in group.parities { not earlier.parities.has(parity) }
+    }
+  }
 }
 
 // Whether the disks differ, each block is on one of them, and each group is made of drawn blocks
-// and has a parity block of its own.
+// and has parity of its own.
 pub spec fn is_well_formed(disks: [Disk], cells: [Cell], groups: [Group]) -> Bool {
   disks.all_distinct(disk => disk)
     and (every cell in cells { disks.has(cell.disk) })
-    and groups.all_distinct(group => group.parity)
+    and share_no_parity(groups)
     and every group in groups {
-      group.has_no_repeats() and every label: Label {
+      not group.parities.is_empty() and group.has_no_repeats() and every label: Label {
         if group.has(label) { cells.any(cell => cell.label == label) }
       }
     }
@@ -72,7 +84,7 @@ pub fn Layout.copies_of(self, label: Label) -> [Size] { @cells_by_label.position
 pub fn Layout.groups_with(self, label: Label) -> [Size] { @groups_by_label.positions(label) }
 
 pub spec fn Layout.is_data(self, label: Label) -> Bool {
-  @cells.any(cell => cell.label == label) and not @groups.any(group => group.parity == label)
+  @cells.any(cell => cell.label == label) and not @groups.any(group => group.parities.has(label))
 }
 
 // The size of this set is the usable space, in blocks.
@@ -80,7 +92,7 @@ pub fn Layout.data_blocks(self) -> Set<Label> {
   claim every label: Label { result.has(label) == @is_data(label) }
 
   drawn = Set.of(@cells.map(cell => cell.label))
-  drawn.difference(Set.of(@groups.map(group => group.parity)))
+  drawn.difference(Set.of(@groups.flat_map(group => group.parities)))
 }
 
 type Index { by_label: Map<Label, List<Size>> = Map() }

@@ -10,6 +10,7 @@ test "parity and its copies aren't data" {
   expect layout.data_blocks().keys() == ["A", "B"]
 }
 
+expect layout_of(["attic:sda A P Q R"], ["P,Q,R A"]).data_blocks().keys() == ["A"]
 expect layout_of(["attic:sda"], []).data_blocks().is_empty()
 
 test "a label leads to all of its copies and groups" {

@@ -1,7 +1,7 @@
 // Reads the lines beside a drawing that say what its blocks are.
 import unicode
 import ./block_size { BlockSize }
-import ./layout { Group, Label }
+import ./layout { Group, Label, share_no_parity }
 import ./mistake { Mistake }
 
 pub data File { name: Text, blocks: List<Label> }
@@ -9,7 +9,11 @@ pub data File { name: Text, blocks: List<Label> }
 pub type Statement = parity(Group) | file(File) | block_size(BlockSize)
 
 pub type Entry { pub readonly line: Int, pub readonly statement: Statement }
-  claim if @statement is :parity(group) { group.members.all_distinct(label => label) }
+  claim if @statement is :parity(group) {
+    not group.parities.is_empty()
+      and group.parities.all_distinct(label => label)
+      and group.members.all_distinct(label => label)
+  }
 
 pub data Legend { groups: List<Group> = [], files: List<File> = [], block_size: BlockSize? = none }
 
@@ -29,7 +33,7 @@ pub fn Entry.parse(line: Int, text: Str) -> Entry {
   (value, _) = rest.cut('#')  // Before the =, a # is part of a file's name.
   words = unicode.words(subject)
   statement: Statement = match words {
-    ["parity", parity] => :parity(Group { parity, members: read_labels(line, value) })
+    ["parity", parity] => :parity(Group { parities: [parity], members: read_labels(line, value) })
     ["file", _, ..] => :file(File { name: words[1..].join(" "), blocks: read_labels(line, value) })
     ["block", "size"] => :block_size(read_size(line, value))
     else => fail not_understood(line)
@@ -103,10 +107,10 @@ pub fn Legend.of(entries: [Entry], drawn: Set<Label>) -> Legend {
     is_listed_as(entries, result.groups, result.files, result.block_size)
   }
 
-  claim if succeeds { result.groups.all_distinct(group => group.parity) }
+  claim if succeeds { share_no_parity(result.groups) }
   claim if succeeds {
     every group in result.groups {
-      group.has_no_repeats() and every label: Label {
+      not group.parities.is_empty() and group.has_no_repeats() and every label: Label {
         if group.has(label) { drawn.has(label) }
       }
     }
@@ -117,7 +121,9 @@ pub fn Legend.of(entries: [Entry], drawn: Set<Label>) -> Legend {
     every entry in entries {
       every other in entries {
         if entry.statement is :parity(group) and other.statement is :parity(covered) {
-          if group.members.has(covered.parity) { other.line < entry.line }
+          every member in group.members {
+            if covered.parities.has(member) { other.line < entry.line }
+          }
         }
       }
     }
@@ -127,7 +133,7 @@ pub fn Legend.of(entries: [Entry], drawn: Set<Label>) -> Legend {
   claim if succeeds {
     every file in result.files {
       every block in file.blocks {
-        drawn.has(block) and not result.groups.any(group => group.parity == block)
+        drawn.has(block) and not result.groups.any(group => group.parities.has(block))
       }
     }
   }
@@ -175,21 +181,25 @@ pub fn Legend.of(entries: [Entry], drawn: Set<Label>) -> Legend {
 }
 
 fn find_parity_lines(entries: [Entry]) -> Map<Label, Int> {
-  claim if succeeds { groups_in(entries).all_distinct(group => group.parity) }
+  claim if succeeds { share_no_parity(groups_in(entries)) }
   claim if succeeds {
     every entry in entries {
-      if entry.statement is :parity(group) { result.get(group.parity) == entry.line }
+      if entry.statement is :parity(group) {
+        every parity in group.parities { result.get(parity) == entry.line }
+      }
     }
   }
 
   var lines = Map<Label, Int>()
   for entry in entries {
     :parity(group) = entry.statement else continue
-    if lines.get(group.parity) is some(first) {
-      fail Mistake(entry.line, "parity '{group.parity}' already has a group, on line {first}")
-    }
+    for parity in group.parities {
+      if lines.get(parity) is some(first) {
+        fail Mistake(entry.line, "parity '{parity}' already has a group, on line {first}")
+      }
 
-    lines[group.parity] = entry.line
+      lines[parity] = entry.line
+    }
   }
 
   lines

@@ -10,7 +10,7 @@ fn refusal(lines: [Str]) -> Text? {
 
 test "blocks are separated by spaces, commas or plus signs" {
   expect legend_of([each("parity P = A B", "parity P=A+B", "parity\tP = A, B")]).groups
-    == [Group { parity: "P", members: ["A", "B"] }]
+    == [Group { parities: ["P"], members: ["A", "B"] }]
 }
 
 test "nothing else separates blocks" {
@@ -22,7 +22,7 @@ test "nothing else separates blocks" {
 test "a long group keeps all of its members" {
   members = List.filled_by<Label>(2_000, at => "D{at}")
   expect Entry.parse(1, "parity P = {members.join(" + ")}").statement
-    == :parity(Group { parity: "P", members })
+    == :parity(Group { parities: ["P"], members })
 }
 
 test "a file's name can have spaces, and files can share a block" {

@@ -130,7 +130,7 @@ test "a plan reads back as it was drawn, in any style" (seed: u64, as_on_another
     == model.drives.map(drive => (drive.machine, drive.name))
   expect plan.layout.cells.map(cell => (cell.label, cell.disk.full_name()))
     == model.copies().map(((label, drive)) => (label, drive.title()))
-  expect plan.layout.groups.map(group => (group.parity, group.members))
+  expect plan.layout.groups.map(group => (group.parities.join(" "), group.members))
     == model.parities().map(block => (block.label, block.members))
   expect plan.files == model.files.map((name, blocks) => File { name, blocks })
   expect plan.block_size.map(size => "{size.amount.text().without_trailing_zeros()} {size.unit}")
@@ -260,7 +260,7 @@ fn reading_of(text: Str) -> Reading? {
   Reading {
     disks: plan.layout.disks.map(disk => disk.full_name()),
     cells: plan.layout.cells.map(cell => "{cell.label} on {cell.disk.full_name()}"),
-    groups: plan.layout.groups.map(group => (group.parity, group.members)),
+    groups: plan.layout.groups.map(group => (group.parities.join(" "), group.members)),
     files: plan.files.map(file => (file.name, file.blocks)),
     size_in_thousandths: plan.block_size.map(size => (size.amount.units, size.unit)),
   }

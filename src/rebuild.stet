@@ -5,10 +5,10 @@ import ./layout { Group, Label, Layout }
 
 part proofs/rebuild
 
-pub type Method = duplicate | parity(group: Size)
+pub type Method = duplicate | solve(group: Size) | recompute(group: Size)
 
-// Writes one lost cell to its replacement disk, by reading the cells in `sources`.
-pub data Step { target: Size, method: Method, sources: List<Size> }
+// Writes the lost cells in `targets` to their replacement disks, by reading the cells in `sources`.
+pub data Step { targets: List<Size>, method: Method, sources: List<Size> }
 
 // `lost` has the blocks of which no copy is left after the steps.
 pub data Recovery { steps: List<Step>, lost: Set<Label> }
@@ -16,20 +16,36 @@ pub data Recovery { steps: List<Step>, lost: Set<Label> }
 // Whether the cell survived the failure, or one of the steps has restored it.
 pub spec fn is_readable(layout: Layout, failure: Failure, done: [Step], cell: Int) -> Bool {
   0 <= cell < layout.cells.size
-    and (not failure.kills(layout.cells[cell].disk) or any step in done { step.target == cell })
+    and (not failure.kills(layout.cells[cell].disk) or any step in done { step.targets.has(cell) })
 }
 
-// Whether the step's sources are enough to work out its target. Parity needs every other block of
-// its group, so it never fills in two unknowns.
+// Whether the step's sources are enough to work out its targets. To solve a group, it has to read
+// or restore every member, and read a different parity block for each target.
 pub spec fn has_enough_sources(layout: Layout, step: Step) -> Bool {
-  target = layout.cells.get(step.target) else return false
   match step.method {
-    :duplicate => holds_label(layout, step.sources, target.label)
-    :parity(at) => layout.groups.get(at) is some(group)
-      and group.has(target.label)
-      and every label: Label {
-        if group.has(label) and label != target.label { holds_label(layout, step.sources, label) }
-      }
+    :duplicate => every target in step.targets {
+      target < layout.cells.size and holds_label(layout, step.sources, layout.cells[target].label)
+    }
+    :solve(at) => layout.groups.get(at) is some(group)
+      and hold_only(layout, step.targets, group.members)
+      and (every member in group.members {
+        holds_label(layout, step.sources, member) or holds_label(layout, step.targets, member)
+      })
+      and step.targets.size <= count_held(layout, step.sources, group.parities)
+    :recompute(at) => layout.groups.get(at) is some(group)
+      and hold_only(layout, step.targets, group.parities)
+      and every member in group.members { holds_label(layout, step.sources, member) }
+  }
+}
+
+// How many of the blocks are in the cells. Copies count as one.
+pub spec fn count_held(layout: Layout, cells: [Size], labels: [Label]) -> Int {
+  labels.count(label => holds_label(layout, cells, label))
+}
+
+pub spec fn hold_only(layout: Layout, cells: [Size], labels: [Label]) -> Bool {
+  every cell in cells {
+    cell < layout.cells.size and labels.has(layout.cells[cell].label)
   }
 }
 
@@ -39,21 +55,31 @@ pub spec fn holds_label(layout: Layout, cells: [Size], label: Label) -> Bool {
   }
 }
 
-// Whether the step reads what it needs and nothing else: one copy of its target, or each other
-// block of its group once. One source too many would garble the block, just as one too few would.
+// Whether the step reads what it needs and nothing else. One source too many would garble a block,
+// just as one too few would.
 pub spec fn has_exact_sources(layout: Layout, step: Step) -> Bool {
-  target = layout.cells.get(step.target) else return false
   match step.method {
-    :duplicate => hold_exactly(layout, step.sources, [target.label])
-    :parity(at) => layout.groups.get(at) is some(group)
-      and group.has(target.label)
-      and group.has_no_repeats()
-      and hold_exactly(layout, step.sources, others_in(group, target.label))
+    :duplicate => step.targets is [target]
+      and target < layout.cells.size
+      and hold_exactly(layout, step.sources, [layout.cells[target].label])
+    :solve(at) => layout.groups.get(at) is some(group) and solves_exactly(layout, group, step)
+    :recompute(at) => layout.groups.get(at) is some(group)
+      and step.targets.size == 1
+      and hold_only(layout, step.targets, group.parities)
+      and hold_exactly(layout, step.sources, group.members)
   }
 }
 
-pub spec fn others_in(group: Group, wanted: Label) -> [Label] {
-  (group.members + [group.parity]).filter(label => label != wanted)
+// Whether the step restores some members, and reads each of the others, and then exactly one parity
+// block for each target. The members are in the line's order, and no block comes twice.
+pub spec fn solves_exactly(layout: Layout, group: Group, step: Step) -> Bool {
+  solved = group.members.filter(member => holds_label(layout, step.targets, member))
+  kept = group.members.filter(member => not holds_label(layout, step.targets, member))
+  hold_exactly(layout, step.targets, solved)
+    and step.sources.size == kept.size + solved.size
+    and hold_exactly(layout, step.sources[..kept.size], kept)
+    and hold_only(layout, step.sources[kept.size..], group.parities)
+    and count_held(layout, step.sources, group.parities) == solved.size
 }
 
 pub spec fn hold_exactly(layout: Layout, cells: [Size], labels: [Label]) -> Bool {
@@ -62,11 +88,26 @@ pub spec fn hold_exactly(layout: Layout, cells: [Size], labels: [Label]) -> Bool
   }
 }
 
-// Whether the step can be taken next, and restores something that's still missing.
-pub spec fn can_follow(layout: Layout, failure: Failure, done: [Step], step: Step) -> Bool {
+// Whether the step has enough sources, and they can all be read by now.
+pub spec fn can_be_read(layout: Layout, failure: Failure, done: [Step], step: Step) -> Bool {
   has_enough_sources(layout, step)
-    and not is_readable(layout, failure, done, step.target)
     and every source in step.sources { is_readable(layout, failure, done, source) }
+}
+
+// Whether the step can be taken next, and restores only what's still missing.
+pub spec fn can_follow(layout: Layout, failure: Failure, done: [Step], step: Step) -> Bool {
+  can_be_read(layout, failure, done, step)
+    and not step.targets.is_empty()
+    and every target in step.targets { not is_readable(layout, failure, done, target) }
+}
+
+// Whether no step could restore anything more.
+pub spec fn is_finished(layout: Layout, failure: Failure, done: [Step]) -> Bool {
+  every step: Step {
+    if can_be_read(layout, failure, done, step) {
+      every target in step.targets { is_readable(layout, failure, done, target) }
+    }
+  }
 }
 
 pub spec fn is_valid_order(layout: Layout, failure: Failure, steps: [Step]) -> Bool {
@@ -83,9 +124,7 @@ pub spec fn is_known(layout: Layout, failure: Failure, done: [Step], label: Labe
 pub fn recover(layout: Layout, failure: Failure) -> Recovery {
   claim is_valid_order(layout, failure, result.steps)
   claim every step in result.steps { has_exact_sources(layout, step) }
-
-  // It doesn't stop while there's anything left to restore.
-  claim every step: Step { not can_follow(layout, failure, result.steps, step) }
+  claim is_finished(layout, failure, result.steps)
   claim every label: Label {
     result.lost.has(label)
       == (layout.cells.any(cell => cell.label == label)
@@ -116,36 +155,48 @@ pub proof fn no_order_saves_more(layout: Layout, failure: Failure, other: [Step]
   finished_order_covers(layout, failure, recover(layout, failure).steps, other)
 }
 
-// Once a step has used a group, all of that group's blocks are known. So its parity can't go on to
-// restore a second unknown in a later step.
+// Once a step has used a group, all of that group's members are known. So its parity can't go on to
+// restore more unknowns in a later step.
 pub proof fn parity_restores_one_unknown(
   layout: Layout,
   failure: Failure,
   steps: [Step],
+  group: Size,
   first: Size,
   later: Size,
 ) {
   require is_valid_order(layout, failure, steps), first < later < steps.size
-  require steps[first].method is :parity(_) and steps[later].method == steps[first].method
-  claim is_known(layout, failure, steps[..later], layout.cells[steps[later].target].label)
+  require steps[first].method == :solve(group) or steps[first].method == :recompute(group)
+  require steps[later].method == :solve(group)
+  claim every target in steps[later].targets {
+    is_known(layout, failure, steps[..later], layout.cells[target].label)
+  }
 }
 
-// Whatever the blocks hold, the XOR of a step's sources is what its target held. XOR works on each
-// bit alone, so this takes any one bit of every block, and `ones` has the blocks in which it's set.
+// Whatever the blocks hold, the XOR of a step's sources is what its target held, unless it uses a
+// group with several parity blocks. XOR works on each bit alone, so this takes any one bit of every
+// block, and `ones` has the blocks in which it's set.
 pub proof fn steps_rebuild_the_right_contents(
   layout: Layout,
   failure: Failure,
   ones: Set<Label>,
   step: Step,
 ) {
-  require every group in layout.groups {
-    ones.has(group.parity) == xor_of_blocks(ones, group.members)
-  }
-
-  require recover(layout, failure).steps.has(step)
-  claim xor_of_cells(layout, ones, step.sources) == ones.has(layout.cells[step.target].label)
+  require recover(layout, failure).steps.has(step), uses_xor(layout, ones, step)
+  claim step.targets is [target]
+    and xor_of_cells(layout, ones, step.sources) == ones.has(layout.cells[target].label)
 
   exact_sources_give_target(layout, ones, step)
+}
+
+// Whether the step's group, if it has one, has one parity block, which is the XOR of its members.
+pub spec fn uses_xor(layout: Layout, ones: Set<Label>, step: Step) -> Bool {
+  match step.method {
+    :duplicate => true
+    :solve(at) | :recompute(at) => layout.groups.get(at) is some(group)
+      and group.parities is [parity]
+      and ones.has(parity) == xor_of_blocks(ones, group.members)
+  }
 }
 
 pub spec fn xor_of_blocks(ones: Set<Label>, labels: [Label]) -> Bool {
@@ -169,7 +220,7 @@ fn restore_round(
     readable.count(is_there => not is_there) < (old readable).count(is_there => not is_there)
   } else {
     every step: Step {
-      if is_possible(layout, readable, step) { readable[step.target] }
+      if is_possible(layout, readable, step) { are_readable(readable, step.targets) }
     }
   }
 
@@ -180,15 +231,17 @@ fn restore_round(
     invariant if restored_any {
       readable.count(is_there => not is_there) < (old readable).count(is_there => not is_there)
     } else {
-      readable == old readable and every step: Step {
-        if step.target < cell and is_possible(layout, readable, step) { readable[step.target] }
+      readable == old readable and every step: Step, target: Size {
+        if target < cell and step.targets.has(target) and is_possible(layout, readable, step) {
+          readable[target]
+        }
       }
     }
 
     if readable[cell] { continue }
     step = find_step(layout, readable, cell) else continue
+    for target in step.targets { readable[target] = true }
     steps.push(step)
-    readable[cell] = true
     restored_any = true
   }
 
@@ -198,52 +251,63 @@ fn restore_round(
 // Prefers a copy to parity, since that reads only one block.
 fn find_step(layout: Layout, readable: [Bool], target: Size) -> Step? {
   proved require readable.size == layout.cells.size and target < readable.size
+  proved require not readable[target]
   claim if result is some(step) {
-    step.target == target
-      and is_possible(layout, readable, step)
-      and has_exact_sources(layout, step)
+    restores(layout, readable, step, target)
   } else {
     every other: Step {
-      if other.target == target { not is_possible(layout, readable, other) }
+      if other.targets.has(target) { not is_possible(layout, readable, other) }
     }
   }
 
   label = layout.cells[target].label
   if readable_copy(layout, readable, label) is some(source) {
-    return Step { target, method: :duplicate, sources: [source] }
+    return Step { targets: [target], method: :duplicate, sources: [source] }
   }
 
   for group in layout.groups_with(label) {
-    sources = rest_of_group(layout, readable, layout.groups[group], label) else continue
-    return Step { target, method: :parity(group), sources }
+    step = if layout.groups[group].parities.has(label) {
+      recompute(layout, readable, group, target)
+    } else {
+      solve(layout, readable, group, target)
+    }
+
+    if step is not none { return step }
   }
 
   none
 }
 
-// Returns a readable cell for each block of the group but `wanted`, if they all have one.
-fn rest_of_group(layout: Layout, readable: [Bool], group: Group, wanted: Label) -> List<Size>? {
-  proved require readable.size == layout.cells.size
-  claim if result is some(cells) {
-    are_readable(readable, cells) and every label: Label {
-      if group.has(label) and label != wanted { holds_label(layout, cells, label) }
-    }
-  } else {
-    any label: Label {
-      group.has(label) and label != wanted and not has_readable_copy(layout, readable, label)
-    }
-  }
-
-  claim if result is some(cells) { hold_exactly(layout, cells, others_in(group, wanted)) }
-
+// Makes one parity block from its group's members, if they can all be read.
+fn recompute(layout: Layout, readable: [Bool], group: Size, target: Size) -> Step? {
   var sources = List<Size>()
-  for at, label in group.labels() {
-    invariant hold_exactly(layout, sources, group.labels()[..at].filter(done => done != wanted))
-
-    if label != wanted { sources.push(try readable_copy(layout, readable, label)) }
+  for member in layout.groups[group].members {
+    sources.push(try readable_copy(layout, readable, member))
   }
 
-  sources
+  Step { targets: [target], method: :recompute(group), sources }
+}
+
+// Restores all of a group's missing members, if there's a readable parity block for each. One of
+// them goes to the cell whose turn it is, and each other to its first place in the drawing.
+fn solve(layout: Layout, readable: [Bool], group: Size, turn: Size) -> Step? {
+  Group { parities, members } = layout.groups[group]
+  parity_cells = parities.filter_map(parity => readable_copy(layout, readable, parity))
+  var targets = List<Size>(), sources = List<Size>()
+  for member in members {
+    if readable_copy(layout, readable, member) is some(source) {
+      sources.push(source)
+    } else if targets.size == parity_cells.size {
+      return none
+    } else {
+      targets.push(
+        if member == layout.cells[turn].label { turn } else { layout.copies_of(member)[0] }
+      )
+    }
+  }
+
+  sources.extend(parity_cells[..targets.size])
+  Step { targets, method: :solve(group), sources }
 }
 
 fn readable_copy(layout: Layout, readable: [Bool], label: Label) -> Size? {

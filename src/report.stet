@@ -6,7 +6,7 @@ import ./layout { Layout }
 import ./legend { File }
 import ./outcome { Outcome }
 import ./plan { Plan }
-import ./rebuild { Step }
+import ./rebuild { Method, Step }
 
 // Usable space, and then one line for each failure.
 pub fn summary(plan: Plan) -> Text {
@@ -81,7 +81,7 @@ fn section(layout: Layout, failure: Failure, outcome: Outcome) -> Text {
     text.add("  Lost file: {file.name} (missing {missing.join(", ")})\n")
   }
 
-  lost_parity = layout.groups.filter(group => lost.has(group.parity)).map(group => group.parity)
+  lost_parity = layout.groups.flat_map(group => group.parities.filter(parity => lost.has(parity)))
   if not lost_parity.is_empty() { text.add("  Lost parity: {lost_parity.join(", ")}\n") }
   text + order(layout, outcome.recovery.steps)
 }
@@ -101,19 +101,18 @@ fn order(layout: Layout, steps: [Step]) -> Text {
 
   var rows = List<List<Text>>()
   for at, step in steps {
+    targets = step.targets.map(cell => place(layout, cell)).join(", ")
     sources = step.sources.map(cell => place(layout, cell)).join(" + ")
-    rows.push(["  {at + 1}.", verb(layout, step), place(layout, step.target), "from {sources}"])
+    rows.push(["  {at + 1}.", verb(step.method), targets, "from {sources}"])
   }
 
   unicode.format_table(rows, [:right])
 }
 
-fn verb(layout: Layout, step: Step) -> Text {
-  match step.method {
-    :duplicate => "copy"
-    :parity(group) if layout.groups[group].parity == layout.cells[step.target].label => "recompute"
-    :parity(_) => "solve"
-  }
+table verb(method: Method) -> Str {
+  :duplicate    => "copy"
+  :solve(_)     => "solve"
+  :recompute(_) => "recompute"
 }
 
 fn place(layout: Layout, cell: Size) -> Text {

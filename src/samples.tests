@@ -2,7 +2,7 @@
 import ./layout { Cell, Disk, Group, Layout }
 
 // A disk is written as "attic:sda A B", with its blocks after its name. A group is written as
-// "P A B", with its parity first.
+// "P A B", with its parity first, or as "P,Q A B" if it has several parity blocks.
 pub fn layout_of(disk_lines: [Str], group_lines: [Str]) -> Layout {
   var disks = List<Disk>(), cells = List<Cell>()
   for line in disk_lines {
@@ -14,7 +14,7 @@ pub fn layout_of(disk_lines: [Str], group_lines: [Str]) -> Layout {
 
   groups = group_lines.map(line => {
     words = words_of(line)
-    Group { parity: words[0], members: words[1..] }
+    Group { parities: words_of(words[0].replace(",", " ")), members: words[1..] }
   })
 
   Layout.new(disks, cells, groups)

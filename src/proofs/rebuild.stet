@@ -20,6 +20,14 @@ spec fn is_possible(layout: Layout, readable: [Bool], step: Step) -> Bool {
   has_enough_sources(layout, step) and are_readable(readable, step.sources)
 }
 
+// Whether the step is a good one to take next, and has this cell among its targets.
+spec fn restores(layout: Layout, readable: [Bool], step: Step, cell: Size) -> Bool {
+  step.targets.has(cell)
+    and (every target in step.targets { target < readable.size and not readable[target] })
+    and is_possible(layout, readable, step)
+    and has_exact_sources(layout, step)
+}
+
 spec fn has_readable_copy(layout: Layout, readable: [Bool], label: Label) -> Bool {
   any cell in 0..layout.cells.size {
     layout.cells[cell].label == label and readable.get(cell) == true
@@ -27,7 +35,7 @@ spec fn has_readable_copy(layout: Layout, readable: [Bool], label: Label) -> Boo
 }
 
 proof fn finished_order_covers(layout: Layout, failure: Failure, finished: [Step], other: [Step]) {
-  require every step: Step { not can_follow(layout, failure, finished, step) }
+  require is_finished(layout, failure, finished)
   require is_valid_order(layout, failure, other)
   claim every cell: Int {
     if is_readable(layout, failure, other, cell) { is_readable(layout, failure, finished, cell) }
@@ -35,30 +43,26 @@ proof fn finished_order_covers(layout: Layout, failure: Failure, finished: [Step
 
   if other.last() is some(last) {
     finished_order_covers(layout, failure, finished, other[..other.size - 1])
-
-    // The last step's sources are all readable, so it can only be ruled out by its target being
-    // readable too.
-    prove not can_follow(layout, failure, finished, last)
+    prove can_be_read(layout, failure, finished, last)
   }
 }
 
 proof fn exact_sources_give_target(layout: Layout, ones: Set<Label>, step: Step) {
-  require every group in layout.groups {
-    ones.has(group.parity) == xor_of_blocks(ones, group.members)
-  }
+  require has_exact_sources(layout, step), not step.targets.is_empty(), uses_xor(layout, ones, step)
+  claim step.targets is [target]
+    and xor_of_cells(layout, ones, step.sources) == ones.has(layout.cells[target].label)
 
-  require has_exact_sources(layout, step)
-  claim xor_of_cells(layout, ones, step.sources) == ones.has(layout.cells[step.target].label)
-
-  spec wanted = layout.cells[step.target].label
+  spec wanted = layout.cells[step.targets[0]].label
   match step.method {
     :duplicate => xor_goes_by_label(layout, ones, step.sources, [wanted])
-    :parity(at) => {
+    :recompute(at) => xor_goes_by_label(layout, ones, step.sources, layout.groups[at].members)
+    :solve(at) => {
       spec group = layout.groups[at]
+      spec others = group.members.filter(label => label != wanted)
 
       // The sources are the group without its target, and the whole group's XOR is zero.
-      xor_goes_by_label(layout, ones, step.sources, others_in(group, wanted))
-      xor_without(ones, group.members + [group.parity], wanted)
+      xor_goes_by_label(layout, ones, step.sources, others + group.parities)
+      xor_without(ones, group.members, wanted)
     }
   }
 }
