@@ -33,8 +33,12 @@ pub fn Entry.parse(line: Int, text: Str) -> Entry {
   (value, _) = rest.cut('#')  // Before the =, a # is part of a file's name.
   words = unicode.words(subject)
   statement: Statement = match words {
-    ["parity", parity] => :parity(Group { parities: [parity], members: read_labels(line, value) })
-    ["file", _, ..] => :file(File { name: words[1..].join(" "), blocks: read_labels(line, value) })
+    ["parity", ..] => {
+      parities = read_labels(line, words[1..].join(" "))
+      if parities.is_empty() { fail not_understood(line) }
+      :parity(Group { parities, members: read_blocks(line, value) })
+    }
+    ["file", _, ..] => :file(File { name: words[1..].join(" "), blocks: read_blocks(line, value) })
     ["block", "size"] => :block_size(read_size(line, value))
     else => fail not_understood(line)
   }
@@ -53,6 +57,15 @@ fn read_size(line: Int, text: Str) -> BlockSize {
   BlockSize.parse(text) else fail Mistake(line, "expected a size such as 500 GB or 1.125 TiB")
 }
 
+fn read_blocks(line: Int, text: Str) -> List<Label> {
+  blocks = read_labels(line, text)
+  if blocks.is_empty() {
+    fail Mistake(line, "expected at least one block after the =")
+  }
+
+  blocks
+}
+
 fn read_labels(line: Int, text: Str) -> List<Label> {
   claim if succeeds {
     result == words_listed(text) and result.all_distinct(label => label)
@@ -63,10 +76,6 @@ fn read_labels(line: Int, text: Str) -> List<Label> {
     invariant labels.keys() == words_listed(text)[..at]
 
     if not labels.add(label) { fail Mistake(line, "'{label}' is listed twice") }
-  }
-
-  if labels.is_empty() {
-    fail Mistake(line, "expected at least one block after the =")
   }
 
   labels.into_list()

@@ -53,8 +53,28 @@ test "every block that's named has to be drawn" {
     == "line 1: 'a' isn't on any disk"
 }
 
+test "several parity blocks are separated as members are" {
+  expect legend_of(["parity Q{each(" ", ",", "+", " + ", ",\t")}P = A B"]).groups
+    == [Group { parities: ["Q", "P"], members: ["A", "B"] }]
+}
+
+test "every rule about a parity block holds for each one on a line" {
+  both = each("P Q", "Q P")
+  expect refusal(["parity {both} Z = A"]) == "line 1: 'Z' isn't on any disk"
+  expect refusal(["parity {both} Q = A"]) == "line 1: 'Q' is listed twice"
+  expect refusal(["parity {both} = A", "parity B Q = A"])
+    == "line 2: parity 'Q' already has a group, on line 1"
+  expect refusal(["parity {both} = A", "file x = A Q"])
+    == "line 2: 'Q' is parity, so it can't be part of a file"
+
+  too_early = "line 1: parity 'Q' has to be defined above any group that covers it"
+  expect refusal(["parity {both} = A Q"]) == too_early
+  expect refusal(["parity B = Q", "parity {both} = A"]) == too_early
+  expect refusal(["parity {both} = A", "parity B = Q"]) is none
+}
+
 test "any other line is refused" {
-  line = each("parity P", "parity = A", "parity P Q = A", "file = A", "files x = A", "A | B |")
+  line = each("parity P", "parity = A", "parity + , = A", "file = A", "files x = A", "A | B |")
   expect refusal([line]) == not_understood(1).describe()
 }
 

@@ -34,6 +34,13 @@ fn with_tool(scene: fn()) {
   })
 }
 
+fn expect_report(arguments: Str, input: [u8], report: [u8]) {
+  with_tool(() => {
+    expect run_command(arguments, input: input.utf8_lossy())
+      == CommandResult { stdout: report.utf8_lossy() }
+  })
+}
+
 test "the example is summarized" with scenarios {
   with_tool(() => {
     expect run_command("--summary home.txt") == CommandResult { stdout: home_summary }
@@ -44,6 +51,48 @@ test "the full report goes on with a section for each failure" with scenarios {
   with_tool(() => {
     full = run_command("home.txt")
     expect full.exit_code == 0 and full.stdout.bytes == home_report
+  })
+}
+
+const raid6: [u8] = embed "../examples/raid6.txt"
+const raid6_report: [u8] = embed "../examples/raid6.report"
+
+test "RAID 6 survives the loss of any two disks" with scenarios {
+  expect_report("", raid6, raid6_report)
+}
+
+// Each NAME.txt is a plan, and has its output beside it.
+const golden = embed "golden/"
+
+fn golden_file(name: Str) -> [u8] {
+  (golden.first_where(file => file.0 == name) else panic("the file is in golden/")).1
+}
+
+test "several parity blocks can be spread over machines" with scenarios {
+  expect_report(
+    "--summary",
+    golden_file("three_machines.txt"),
+    golden_file("three_machines.summary"),
+  )
+}
+
+test "steps keep the line's order, count copies once and unlock other groups" with scenarios {
+  name = each("line_order", "copies", "nested")
+  expect_report("", golden_file("{name}.txt"), golden_file("{name}.report"))
+}
+
+test "a mistake about one of several parity blocks gives its line and its label" with scenarios {
+  drawing = "| nas               |\n| d1 | d2 | d3 | d4 |\n| A  | B  | P7 | Q7 |\n\n"
+  (lines, message) = each(
+    ("parity P7 Q7 Q7 = A B\n", "line 5: 'Q7' is listed twice"),
+    (
+      "parity P7 Q7 = A B\nfile f = A Q7\n",
+      "line 6: 'Q7' is parity, so it can't be part of a file",
+    ),
+  )
+  with_tool(() => {
+    expect run_command("", input: drawing + lines)
+      == CommandResult { exit_code: 1, stderr: "which-disks: {message}\n" }
   })
 }
 

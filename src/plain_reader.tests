@@ -7,7 +7,7 @@ import ./model { width_of }
 pub data Reading {
   disks: List<Text> = [],
   cells: List<Text> = [],
-  groups: List<(Text, List<Text>)> = [],
+  groups: List<(List<Text>, List<Text>)> = [],
   files: List<(Text, List<Text>)> = [],
   size_in_thousandths: (Int, Text)? = none,
 }
@@ -150,8 +150,8 @@ fn read_entry(edit reading: Reading, line: Str) -> Bool {
   after = line[equals + 1..]
   value = after[..after.bytes.find_or_end('#')]
   blocks = words_in(value, " \t,+")
-  if subject.size == 2 and subject[0] == "parity" {
-    reading.groups.push((subject[1], blocks))
+  if subject.size >= 2 and subject[0] == "parity" {
+    reading.groups.push((words_in(subject[1..].join(" "), " ,+"), blocks))
   } else if subject.size >= 2 and subject[0] == "file" {
     reading.files.push((subject[1..].join(" "), blocks))
   } else if subject.join(" ") == "block size" and reading.size_in_thousandths is none {
@@ -177,12 +177,15 @@ fn read_size(text: Str) -> (Int, Text)? {
 }
 
 fn agrees_with_drawing(reading: Reading, drawn: [Text]) -> Bool {
-  parities = reading.groups.map(((parity, _)) => parity)
-  for at, (parity, members) in reading.groups {
-    if not drawn.has(parity) or members.any(member => parities[at..].has(member)) { return false }
+  for at, (_, members) in reading.groups {
+    if reading.groups[at..].any(((own, _)) => members.any(member => own.has(member))) {
+      return false
+    }
   }
 
-  for (_, blocks) in reading.groups + reading.files {
+  parities = reading.groups.flat_map(((own, _)) => own)
+  lists = reading.groups.flat_map(((own, members)) => [own, members])
+  for blocks in lists + reading.files.map(((_, blocks)) => blocks) {
     if blocks.is_empty() or has_repeats(blocks) { return false }
     if not blocks.all(block => drawn.has(block)) { return false }
   }

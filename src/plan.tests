@@ -260,7 +260,7 @@ fn reading_of(text: Str) -> Reading? {
   Reading {
     disks: plan.layout.disks.map(disk => disk.full_name()),
     cells: plan.layout.cells.map(cell => "{cell.label} on {cell.disk.full_name()}"),
-    groups: plan.layout.groups.map(group => (group.parities.join(" "), group.members)),
+    groups: plan.layout.groups.map(group => (group.parities, group.members)),
     files: plan.files.map(file => (file.name, file.blocks)),
     size_in_thousandths: plan.block_size.map(size => (size.amount.units, size.unit)),
   }
