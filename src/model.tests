@@ -1,15 +1,18 @@
 // Random plans for tests, as plain data that shares no code with the program.
 import random
+import ./reed_solomon { encode }
 
-// A data block has no members. Each one's contents are a different bit, so no wrong XOR comes out
-// right by chance.
-pub data Block { label: Text, members: List<Text>, contents: u64 }
+// Each data block's contents are a different byte, so no wrong step comes out right by chance.
+pub data Block { label: Text, contents: u64 }
+
+pub data ParityLine { parities: List<Text>, members: List<Text> }
 
 // The slots go from top to bottom, and none is a blank cell. The last one is never blank.
 pub data Drive { machine: Text, name: Text, slots: List<Text?> = [] }
 
 pub data Model {
   blocks: List<Block> = [],
+  groups: List<ParityLine> = [],
   drives: List<Drive> = [],
   files: Map<Text, List<Text>> = Map(),
   block_gigabytes: Int? = none,
@@ -19,7 +22,7 @@ pub fn Drive.title(self) -> Text { "{@machine}:{@name}" }
 
 pub fn Drive.labels(self) -> List<Text> { @slots.filter_map(slot => slot) }
 
-pub fn Model.parities(self) -> List<Block> { @blocks.filter(block => not block.members.is_empty()) }
+pub fn Model.parities(self) -> List<Text> { @groups.flat_map(group => group.parities) }
 
 pub fn Model.height(self) -> Int { @drives.map(drive => drive.slots.size).max() else 0 }
 
@@ -42,8 +45,8 @@ const file_names: List<Text> = ["photos", "Photos", "tax returns", "tape #2", "Ã
 
 pub fn random_model(edit rng: random.Rng) -> Model {
   var model = Model {}
-  for bit, label in pick_some(edit rng, data_labels, 7) {
-    model.blocks.push(Block { label, members: [], contents: 1 << bit })
+  for byte, label in pick_some(edit rng, data_labels, 7) {
+    model.blocks.push(Block { label, contents: 1 << (8 * byte) })
   }
 
   // So a block may be in no file, or in several.
@@ -51,12 +54,19 @@ pub fn random_model(edit rng: random.Rng) -> Model {
     model.files[name] = pick_some(edit rng, model.blocks, 3).map(block => block.label)
   }
 
+  most_parities = pick(edit rng, [1, 2, 4])
   for number in 0..rng.below(7) {
-    members = pick_some(edit rng, model.blocks, 4)
-    var contents: u64 = 0
-    for member in members { contents ^= member.contents }
-    labels = members.map(member => member.label)
-    model.blocks.push(Block { label: "P{number}", members: labels, contents })
+    members = pick_some(edit rng, model.blocks, 3 + most_parities)
+    parities =
+      pick_some(edit rng, ["P", "Q", "R", "S"], most_parities).map(name => "{name}{number}")
+    for at, label in parities {
+      model.blocks.push(Block {
+        label,
+        contents: encode(at, members.map(member => member.contents)),
+      })
+    }
+
+    model.groups.push(ParityLine { parities, members: members.map(member => member.label) })
   }
 
   for machine in pick_some(edit rng, machine_names, 4) {

@@ -130,8 +130,8 @@ test "a plan reads back as it was drawn, in any style" (seed: u64, as_on_another
     == model.drives.map(drive => (drive.machine, drive.name))
   expect plan.layout.cells.map(cell => (cell.label, cell.disk.full_name()))
     == model.copies().map(((label, drive)) => (label, drive.title()))
-  expect plan.layout.groups.map(group => (group.parities.join(" "), group.members))
-    == model.parities().map(block => (block.label, block.members))
+  expect plan.layout.groups.map(group => (group.parities, group.members))
+    == model.groups.map(group => (group.parities, group.members))
   expect plan.files == model.files.map((name, blocks) => File { name, blocks })
   expect plan.block_size.map(size => "{size.amount.text().without_trailing_zeros()} {size.unit}")
     == model.block_gigabytes.map(size => "{size} GB")

@@ -1,7 +1,8 @@
 // Draws random plans as text, and checks what's printed against a model that's written from the
 // spec and NOTES.md. The model gives each block real contents, and carries out the printed steps
-// with XOR.
+// with XOR and Reed-Solomon.
 import ./model { Drive, Model }
+import ./reed_solomon { decode, encode }
 import ./sketch { random_plan }
 
 // One failure, with its name in the summary and the heading of its section.
@@ -35,16 +36,18 @@ fn Model.pair_losses(self) -> List<Loss> {
 fn Model.recoverable(self, dead: [Drive]) -> Set<Text> {
   var known = Set.of(@drives.filter(drive => not dead.has(drive)).flat_map(drive => drive.labels()))
   for _ in @blocks {
-    for parity in @parities() {
-      unknown = (parity.members + [parity.label]).filter(label => not known.has(label))
-      if unknown.size == 1 { known.extend(unknown) }
+    for group in @groups {
+      missing = group.members.count(label => not known.has(label))
+      if missing <= group.parities.count(label => known.has(label)) {
+        known.extend(group.members + group.parities)
+      }
     }
   }
 
   known
 }
 
-fn Model.is_parity(self, label: Str) -> Bool { @parities().any(block => block.label == label) }
+fn Model.is_parity(self, label: Str) -> Bool { @parities().any(parity => parity == label) }
 
 fn Model.unfiled(self) -> List<Text> {
   Set.of(@copies().map(((label, _)) => label)).keys().filter(label => {
@@ -106,7 +109,7 @@ fn Model.section_lines(self, loss: Loss) -> List<Text> {
   }
 
   known = @recoverable(loss.dead)
-  lost_parity = @parities().map(block => block.label).filter(label => not known.has(label))
+  lost_parity = @parities().filter(label => not known.has(label))
   if not lost_parity.is_empty() { lines.push("  Lost parity: {lost_parity.join(", ")}") }
 
   steps = @steps(loss.dead)
@@ -121,7 +124,7 @@ fn Model.steps(self, dead: [Drive]) -> List<Text> {
   var is_there = copies.map(((_, drive)) => not dead.has(drive)), steps = List<Text>()
   loop {
     taken = steps.size
-    for at, (label, drive) in copies {
+    for at, (label, _) in copies {
       if is_there[at] { continue }
 
       var first_copies = Map<Text, Text>()
@@ -131,11 +134,18 @@ fn Model.steps(self, dead: [Drive]) -> List<Text> {
         }
       }
 
-      (verb, sources) = @way_to_restore(label, Set.of(first_copies.keys())) else continue
+      (verb, targets, sources) = @way_to_restore(label, Set.of(first_copies.keys())) else continue
+      var written = List<Text>()
+      for target in targets {
+        first_place = copies.find_where(((found, _)) => found == target) else panic("it's drawn")
+        cell = if target == label { at } else { first_place }
+        written.push("{target} on {copies[cell].1.title()}")
+        is_there[cell] = true
+      }
+
       steps.push(
-        "{verb} {label} on {drive.title()} from {sources.map(source => first_copies[source]).join(" + ")}"
+        "{verb} {written.join(", ")} from {sources.map(source => first_copies[source]).join(" + ")}"
       )
-      is_there[at] = true
     }
 
     if steps.size == taken { return steps }
@@ -143,14 +153,21 @@ fn Model.steps(self, dead: [Drive]) -> List<Text> {
 }
 
 // A block comes from a copy if there is one, and otherwise from the first group that works.
-fn Model.way_to_restore(self, label: Text, known: Set<Text>) -> (Text, List<Text>)? {
-  if known.has(label) { return ("copy", [label]) }
+// Returns the verb, the targets and the sources.
+fn Model.way_to_restore(self, label: Text, known: Set<Text>) -> (Text, List<Text>, List<Text>)? {
+  if known.has(label) { return ("copy", [label], [label]) }
 
-  for parity in @parities() {
-    group = parity.members + [parity.label]
-    if group.filter(block => not known.has(block)) != [label] { continue }
-    if parity.label == label { return ("recompute", parity.members) }
-    return ("solve", group.filter(block => block != label))
+  for group in @groups {
+    missing = group.members.filter(block => not known.has(block))
+    if group.parities.has(label) and missing.is_empty() {
+      return ("recompute", [label], group.members)
+    }
+
+    parities = group.parities.filter(block => known.has(block))
+    if missing.has(label) and missing.size <= parities.size {
+      members = group.members.filter(block => known.has(block))
+      return ("solve", missing, members + parities[..missing.size])
+    }
   }
 
   none
@@ -180,6 +197,27 @@ test "every line of the report matches the model" (seed: u64) {
   for at, loss in losses { expect unpadded(sections[at]) == model.section_lines(loss) }
 }
 
+fn label_at(place: Str) -> Text { place.cut(' ').0 }
+
+// Returns what a step writes to each target, given only the blocks that it reads.
+fn Model.carry_out(self, verb: Str, targets: [Text], read_blocks: Map<Text, u64>) -> List<u64> {
+  sources = read_blocks.keys()
+  if verb == "copy" { return read_blocks.values() }
+
+  parity = if verb == "recompute" { targets[0] } else { sources[sources.size - 1] }
+  group = @groups.first_where(each => each.parities.has(parity)) else panic("a step uses parity")
+  expect sources.size == group.members.size
+  if verb == "recompute" {
+    position = group.parities.find(parity) else panic("this is its group")
+    return [encode(position, group.members.map(member => read_blocks[member]))]
+  }
+
+  decode(
+    group.members.map<u64?>(member => read_blocks.get(member)),
+    group.parities.map<u64?>(block => read_blocks.get(block)),
+  )
+}
+
 // Carries out a section's steps, and returns the places that they wrote, such as "A1 on attic:sda".
 fn Model.follow_steps(self, dead: [Drive], printed: Str) -> List<Text> {
   contents = Map.of(@blocks, block => (block.label, block.contents))
@@ -191,17 +229,18 @@ fn Model.follow_steps(self, dead: [Drive], printed: Str) -> List<Text> {
   for line in printed.lines() {
     (action, some(sources)) = line.cut_text(" from ") else continue
     words = action.words().list()
-    [_, _, label, "on", ..] = words else panic("a step has a target")
-    var rebuilt: u64 = 0
+    places = words[2..].join(" ").split_text(", ").map(place => "{place}")
+    var read_blocks = Map<Text, u64>()
     for source in sources.split_text(" + ") {
-      expect stored.has(source)
-      rebuilt ^= stored[source]
+      expect stored.has(source) and not read_blocks.has(label_at(source))
+      read_blocks[label_at(source)] = stored[source]
     }
 
-    expect rebuilt == contents[label]
-    target = words[2..].join(" ")
-    stored[target] = rebuilt
-    written.push(target)
+    targets = places.map(place => label_at(place))
+    rebuilt = @carry_out(words[1], targets, read_blocks)
+    expect rebuilt == targets.map(label => contents[label])
+    for at, place in places { stored[place] = rebuilt[at] }
+    written.append(places)
   }
 
   written

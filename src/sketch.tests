@@ -132,7 +132,10 @@ fn border_line(frames: [Frame], border: Border) -> Text {
 // The kinds of line are mixed, but the groups keep their order, and so do the files.
 fn legend_lines(edit rng: random.Rng, model: Model) -> List<Text> {
   var kinds = [
-    model.parities().map(block => entry(edit rng, "parity {block.label}", block.members)),
+    model.groups.map(group => {
+      subject = "parity {listed(edit rng, group.parities)}"
+      entry(edit rng, subject, group.members)
+    }),
     model.files.map((name, labels) => entry(edit rng, "file {name}", labels)),
     List.filled_by<Text>(rng.below(4), _ => pick(edit rng, ["", "  ", "# file old = Z"])),
   ]
@@ -150,13 +153,18 @@ fn legend_lines(edit rng: random.Rng, model: Model) -> List<Text> {
 }
 
 fn entry(edit rng: random.Rng, subject: Str, values: [Text]) -> Text {
-  var line = pick<Text>(edit rng, ["", "", "  "]) + subject + pick(edit rng, [" = ", "=", "\t= "])
+  start = pick<Text>(edit rng, ["", "", "  "]) + subject + pick(edit rng, [" = ", "=", "\t= "])
+  start + listed(edit rng, values) + pick(edit rng, ["", "", "  # or = Z"])
+}
+
+fn listed(edit rng: random.Rng, values: [Text]) -> Text {
+  var text = ""
   for at, value in values {
-    if at > 0 { line.add(pick(edit rng, [" ", " + ", "+", ", ", ","])) }
-    line.add(value)
+    if at > 0 { text.add(pick(edit rng, [" ", " + ", "+", ", ", ","])) }
+    text.add(value)
   }
 
-  line + pick(edit rng, ["", "", "  # or = Z"])
+  text
 }
 
 fn text_width(text: Str) -> Int { text.char_list().sum(width_of) }
