@@ -76,6 +76,10 @@ test "several parity blocks can be spread over machines" with scenarios {
   )
 }
 
+test "RAID 6 that's written as two lines gets a hint" with scenarios {
+  expect_report("--summary", golden_file("two_lines.txt"), golden_file("two_lines.summary"))
+}
+
 test "steps keep the line's order, count copies once and unlock other groups" with scenarios {
   name = each("line_order", "copies", "nested")
   expect_report("", golden_file("{name}.txt"), golden_file("{name}.report"))

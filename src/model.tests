@@ -56,7 +56,13 @@ pub fn random_model(edit rng: random.Rng) -> Model {
 
   most_parities = pick(edit rng, [1, 2, 4])
   for number in 0..rng.below(7) {
-    members = pick_some(edit rng, model.blocks, 3 + most_parities)
+    var members = pick_some(edit rng, model.blocks, 3 + most_parities)
+    if number > 0 and rng.chance(0.15) {
+      repeated = pick(edit rng, model.groups).members
+      members = model.blocks.filter(block => repeated.has(block.label))
+      rng.shuffle(edit members)
+    }
+
     parities =
       pick_some(edit rng, ["P", "Q", "R", "S"], most_parities).map(name => "{name}{number}")
     for at, label in parities {

@@ -13,7 +13,7 @@ pub fn summary(plan: Plan) -> Text {
   layout = plan.layout
   files = plan.all_files()
   [
-    space(plan),
+    space(plan) + hints(layout),
     verdicts("Losing one machine", layout, files, of_each_machine(layout.disks)),
     verdicts("Losing two disks", layout, files, of_each_pair(layout.disks)),
   ].join("\n")
@@ -32,6 +32,18 @@ fn space(plan: Plan) -> Text {
   // A parity block whose line was forgotten counts as data, and this is where that shows.
   loose = plan.loose_blocks()
   if not loose.is_empty() { text.add("Data blocks in no file: {loose.join(", ")}\n") }
+  text
+}
+
+// It's natural to write RAID 6 as two lines, but two lines are never solved together.
+fn hints(layout: Layout) -> Text {
+  var text = ""
+  for _, alike in layout.groups.group_by(group => group.members.sorted()) {
+    if alike.size == 1 { continue }
+    parities = alike.flat_map(group => group.parities).join(", ")
+    text.add("Same members, but solved apart: {parities} (for RAID 6, use one parity line)\n")
+  }
+
   text
 }
 

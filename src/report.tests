@@ -82,6 +82,14 @@ fn Model.summary_lines(self) -> List<Text> {
     lines.push("Data blocks in no file: {@unfiled().join(", ")}")
   }
 
+  for group in @groups {
+    alike = @groups.filter(other => Set.of(other.members) == Set.of(group.members))
+    if alike.size > 1 and alike[0] == group {
+      parities = alike.flat_map(each => each.parities).join(", ")
+      lines.push("Same members, but solved apart: {parities} (for RAID 6, use one parity line)")
+    }
+  }
+
   lines
     + @verdict_lines("Losing one machine", @machine_losses())
     + @verdict_lines("Losing two disks", @pair_losses())
@@ -258,6 +266,26 @@ test "the printed steps put the right contents back, for all that can be restore
 
     expect model.follow_steps(loss.dead, sections[at]).sorted() == restorable.sorted()
   }
+}
+
+test "each set of lines with the same members gets one hint, after the loose blocks" {
+  plan = Plan.parse("""
+    | a                                     |
+    | 1 | 2 | 3 | 4 | 5 | 6 | 7 | 8 | 9 | 0 |
+    | A | B | C | P | Q | R | S | T | U | V |
+    parity V = B C
+    parity S R = A B
+    parity U = A B C
+    parity Q = B A
+    parity P = C B
+    parity T = A B
+    """)
+  expect summary(plan).lines()[2..6] == [
+    "Data blocks in no file: A, B, C",
+    "Same members, but solved apart: V, P (for RAID 6, use one parity line)",
+    "Same members, but solved apart: S, R, Q, T (for RAID 6, use one parity line)",
+    "",
+  ]
 }
 
 const home: [u8] = embed "../examples/home.txt"
