@@ -200,9 +200,22 @@ fn find_parity_lines(entries: [Entry]) -> Map<Label, Int> {
   }
 
   var lines = Map<Label, Int>()
-  for entry in entries {
+  for at, entry in entries {
+    invariant share_no_parity(groups_in(entries[..at]))
+    invariant every group in groups_in(entries[..at]) {
+      every parity in group.parities { lines.has(parity) }
+    }
+
     :parity(group) = entry.statement else continue
-    for parity in group.parities {
+    spec before = lines
+    for done, parity in group.parities {
+      invariant every label: Label {
+        lines.get(label)
+          == if group.parities[..done].has(label) { some(entry.line) } else { before.get(label) }
+      }
+
+      invariant every label in group.parities[..done] { not before.has(label) }
+
       if lines.get(parity) is some(first) {
         fail Mistake(entry.line, "parity '{parity}' already has a group, on line {first}")
       }

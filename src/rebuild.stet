@@ -240,12 +240,33 @@ fn restore_round(
 
     if readable[cell] { continue }
     step = find_step(layout, readable, cell) else continue
-    for target in step.targets { readable[target] = true }
+    mark_readable(edit readable, step.targets)
     steps.push(step)
     restored_any = true
   }
 
   restored_any
+}
+
+fn mark_readable(edit readable: List<Bool>, cells: [Size]) {
+  proved require not cells.is_empty()
+  proved require every cell in cells { cell < readable.size and not readable[cell] }
+  claim readable.size == (old readable).size and every cell in 0..readable.size {
+    readable[cell] == ((old readable)[cell] or cells.has(cell))
+  }
+
+  claim readable.count(is_there => not is_there) < (old readable).count(is_there => not is_there)
+
+  for at, cell in cells {
+    invariant readable.size == (old readable).size and every other in 0..readable.size {
+      readable[other] == ((old readable)[other] or cells[..at].has(other))
+    }
+
+    invariant readable.count(is_there => not is_there) + min(at, 1)
+      <= (old readable).count(is_there => not is_there)
+
+    readable[cell] = true
+  }
 }
 
 // Prefers a copy to parity, since that reads only one block.
@@ -265,7 +286,11 @@ fn find_step(layout: Layout, readable: [Bool], target: Size) -> Step? {
     return Step { targets: [target], method: :duplicate, sources: [source] }
   }
 
-  for group in layout.groups_with(label) {
+  for at, group in layout.groups_with(label) {
+    invariant every tried in layout.groups_with(label)[..at] {
+      is_stuck(layout, readable, tried, label)
+    }
+
     step = if layout.groups[group].parities.has(label) {
       recompute(layout, readable, group, target)
     } else {
@@ -275,13 +300,34 @@ fn find_step(layout: Layout, readable: [Bool], target: Size) -> Step? {
     if step is not none { return step }
   }
 
+  prove every group in 0..layout.groups.size {
+    if layout.groups[group].has(label) { is_stuck(layout, readable, group, label) }
+  }
+
+  prove every other: Step {
+    if other.targets.has(target) { not is_possible(layout, readable, other) }
+  } by {
+    no_step_restores(layout, readable, target, other)
+  }
+
   none
 }
 
 // Makes one parity block from its group's members, if they can all be read.
 fn recompute(layout: Layout, readable: [Bool], group: Size, target: Size) -> Step? {
+  proved require is_missing(layout, readable, target) and group < layout.groups.size
+  proved require layout.groups[group].parities.has(layout.cells[target].label)
+  claim if result is some(step) {
+    restores(layout, readable, step, target)
+  } else {
+    any member in layout.groups[group].members { not has_readable_copy(layout, readable, member) }
+  }
+
+  members = layout.groups[group].members
   var sources = List<Size>()
-  for member in layout.groups[group].members {
+  for at, member in members {
+    invariant hold_exactly(layout, sources, members[..at]) and are_readable(readable, sources)
+
     sources.push(try readable_copy(layout, readable, member))
   }
 
@@ -291,10 +337,23 @@ fn recompute(layout: Layout, readable: [Bool], group: Size, target: Size) -> Ste
 // Restores all of a group's missing members, if there's a readable parity block for each. One of
 // them goes to the cell whose turn it is, and each other to its first place in the drawing.
 fn solve(layout: Layout, readable: [Bool], group: Size, turn: Size) -> Step? {
+  proved require is_missing(layout, readable, turn) and group < layout.groups.size
+  proved require layout.groups[group].members.has(layout.cells[turn].label)
+  claim if result is some(step) {
+    restores(layout, readable, step, turn)
+  } else {
+    lacks_parity(layout, readable, layout.groups[group])
+  }
+
   Group { parities, members } = layout.groups[group]
-  parity_cells = parities.filter_map(parity => readable_copy(layout, readable, parity))
+  parity_cells = readable_copies(layout, readable, parities)
   var targets = List<Size>(), sources = List<Size>()
-  for member in members {
+  for at, member in members {
+    invariant hold_exactly(layout, sources, present(layout, readable, members[..at]))
+    invariant hold_exactly(layout, targets, absent(layout, readable, members[..at]))
+    invariant are_readable(readable, sources) and targets.size <= parity_cells.size
+    invariant if members[..at].has(layout.cells[turn].label) { targets.has(turn) }
+
     if readable_copy(layout, readable, member) is some(source) {
       sources.push(source)
     } else if targets.size == parity_cells.size {
@@ -306,8 +365,20 @@ fn solve(layout: Layout, readable: [Bool], group: Size, turn: Size) -> Step? {
     }
   }
 
+  spec member_cells = sources
   sources.extend(parity_cells[..targets.size])
-  Step { targets, method: :solve(group), sources }
+  step = Step { targets, method: :solve(group), sources }
+  proof solving_works(layout, readable, group, step, member_cells, parity_cells)
+  step
+}
+
+// Returns a readable cell for each of the blocks that has one.
+fn readable_copies(layout: Layout, readable: [Bool], labels: [Label]) -> List<Size> {
+  proved require readable.size == layout.cells.size
+  claim hold_exactly(layout, result, present(layout, readable, labels))
+  claim are_readable(readable, result)
+
+  labels.filter_map(label => readable_copy(layout, readable, label))
 }
 
 fn readable_copy(layout: Layout, readable: [Bool], label: Label) -> Size? {

@@ -34,6 +34,135 @@ spec fn has_readable_copy(layout: Layout, readable: [Bool], label: Label) -> Boo
   }
 }
 
+// Whether the cell's block has no readable copy.
+spec fn is_missing(layout: Layout, readable: [Bool], cell: Size) -> Bool {
+  readable.size == layout.cells.size
+    and cell < readable.size
+    and not has_readable_copy(layout, readable, layout.cells[cell].label)
+}
+
+spec fn present(layout: Layout, readable: [Bool], labels: [Label]) -> [Label] {
+  labels.filter(label => has_readable_copy(layout, readable, label))
+}
+
+spec fn absent(layout: Layout, readable: [Bool], labels: [Label]) -> [Label] {
+  labels.filter(label => not has_readable_copy(layout, readable, label))
+}
+
+spec fn lacks_parity(layout: Layout, readable: [Bool], group: Group) -> Bool {
+  present(layout, readable, group.parities).size < absent(layout, readable, group.members).size
+}
+
+// Whether the group can't give back this block of its own.
+spec fn is_stuck(layout: Layout, readable: [Bool], at: Int, label: Label) -> Bool {
+  layout.groups.get(at) is some(group)
+    and if group.parities.has(label) {
+      any member in group.members { not has_readable_copy(layout, readable, member) }
+    } else {
+      lacks_parity(layout, readable, group)
+    }
+}
+
+proof fn no_step_restores(layout: Layout, readable: [Bool], target: Size, step: Step) {
+  require is_missing(layout, readable, target), step.targets.has(target)
+  require every at in 0..layout.groups.size {
+    if layout.groups[at].has(layout.cells[target].label) {
+      is_stuck(layout, readable, at, layout.cells[target].label)
+    }
+  }
+
+  claim not is_possible(layout, readable, step)
+
+  if is_possible(layout, readable, step) {
+    spec label = layout.cells[target].label
+    match step.method {
+      :duplicate => {}
+      :recompute(at) => { prove layout.groups[at].parities.has(label) }
+      :solve(at) => {
+        prove layout.groups[at].members.has(label) and layout.groups[at].has_no_repeats()
+        solving_needs_parity(layout, readable, step)
+      }
+    }
+  }
+}
+
+// Each missing member needs a target of its own, and each target a readable parity block.
+proof fn solving_needs_parity(layout: Layout, readable: [Bool], step: Step) {
+  require readable.size == layout.cells.size, is_possible(layout, readable, step)
+  claim if step.method is :solve(at) { not lacks_parity(layout, readable, layout.groups[at]) }
+
+  if step.method is :solve(at) {
+    spec group = layout.groups[at]
+    spec targets = step.targets.map(cell => label_of(layout, cell))
+    pigeonhole(absent(layout, readable, group.members), label => label, targets)
+    prove count_held(layout, step.sources, group.parities)
+      <= present(layout, readable, group.parities).size
+  }
+}
+
+spec fn label_of(layout: Layout, cell: Size) -> Label {
+  if layout.cells.get(cell) is some(found) { found.label } else { "" }
+}
+
+proof fn solving_works(
+  layout: Layout,
+  readable: [Bool],
+  at: Size,
+  step: Step,
+  member_cells: [Size],
+  parity_cells: [Size],
+) {
+  require readable.size == layout.cells.size, at < layout.groups.size, step.method == :solve(at)
+  require hold_exactly(layout, step.targets, absent(layout, readable, layout.groups[at].members))
+  require hold_exactly(layout, member_cells, present(layout, readable, layout.groups[at].members))
+  require hold_exactly(layout, parity_cells, present(layout, readable, layout.groups[at].parities))
+  require step.targets.size <= parity_cells.size
+  require step.sources == member_cells + parity_cells[..step.targets.size]
+  claim has_enough_sources(layout, step) and has_exact_sources(layout, step)
+  claim every target in step.targets { target < readable.size and not readable[target] }
+
+  spec group = layout.groups[at]
+  spec used = present(layout, readable, group.parities)[..step.targets.size]
+  spec kept = present(layout, readable, group.members)
+  prove group.has_no_repeats()
+  prove hold_exactly(layout, step.sources, kept + used)
+  holds_just(layout, step.targets, absent(layout, readable, group.members))
+  holds_just(layout, step.sources, kept + used)
+  filter_same(
+    group.members,
+    member => holds_label(layout, step.targets, member),
+    member => not has_readable_copy(layout, readable, member),
+  )
+  filter_same(
+    group.members,
+    member => not holds_label(layout, step.targets, member),
+    member => has_readable_copy(layout, readable, member),
+  )
+  count_same(
+    group.parities,
+    parity => holds_label(layout, step.sources, parity),
+    parity => used.has(parity),
+  )
+  count_of_subset(group.parities, used)
+  prove count_held(layout, step.sources, group.parities) == step.targets.size
+  prove solves_exactly(layout, group, step)
+}
+
+proof fn holds_just(layout: Layout, cells: [Size], labels: [Label]) {
+  require hold_exactly(layout, cells, labels)
+  claim every label: Label { holds_label(layout, cells, label) == labels.has(label) }
+}
+
+proof fn count_of_subset(whole: [Label], subset: [Label]) {
+  require whole.all_distinct(label => label), subset.all_distinct(label => label)
+  require every label in subset { whole.has(label) }
+  claim whole.count(label => subset.has(label)) == subset.size
+
+  spec found = whole.filter(label => subset.has(label))
+  pigeonhole(found, label => label, subset)
+  pigeonhole(subset, label => label, found)
+}
+
 proof fn finished_order_covers(layout: Layout, failure: Failure, finished: [Step], other: [Step]) {
   require is_finished(layout, failure, finished)
   require is_valid_order(layout, failure, other)
