@@ -121,6 +121,12 @@ pub spec fn is_known(layout: Layout, failure: Failure, done: [Step], label: Labe
   }
 }
 
+// Whether the set has none of the group's blocks, or more of them than the group has parity blocks.
+pub spec fn is_none_or_beyond_parity(group: Group, labels: Set<Label>) -> Bool {
+  found = (group.members + group.parities).count(label => labels.has(label))
+  found == 0 or found > group.parities.size
+}
+
 pub fn recover(layout: Layout, failure: Failure) -> Recovery {
   claim is_valid_order(layout, failure, result.steps)
   claim every step in result.steps { has_exact_sources(layout, step) }
@@ -130,6 +136,9 @@ pub fn recover(layout: Layout, failure: Failure) -> Recovery {
       == (layout.cells.any(cell => cell.label == label)
         and not is_known(layout, failure, result.steps, label))
   }
+
+  // A group loses none of its blocks, unless it loses more than it has parity blocks.
+  claim every group in layout.groups { is_none_or_beyond_parity(group, result.lost) }
 
   claim terminates
 
@@ -142,7 +151,20 @@ pub fn recover(layout: Layout, failure: Failure) -> Recovery {
     decreases readable.count(is_there => not is_there)
 
     if not restore_round(layout, failure, edit steps, edit readable) {
-      return Recovery { steps, lost: lost_blocks(layout, readable) }
+      lost = lost_blocks(layout, readable)
+      prove every step: Step, target: Size {
+        if step.targets.has(target) and is_possible(layout, readable, step) { readable[target] }
+      } by {
+        no_step_restores(layout, readable, target, step)
+      }
+
+      prove every at in 0..layout.groups.size {
+        is_none_or_beyond_parity(layout.groups[at], lost)
+      } by {
+        stuck_group_lost_too_much(layout, readable, lost, at)
+      }
+
+      return Recovery { steps, lost }
     }
   }
 }
@@ -171,6 +193,23 @@ pub proof fn parity_restores_one_unknown(
   claim every target in steps[later].targets {
     is_known(layout, failure, steps[..later], layout.cells[target].label)
   }
+}
+
+// Whatever the blocks hold, a step's sources leave just one answer for its targets. Take any two
+// fillings of the blocks in which parity matches its members, and let `differing` have the blocks
+// in which they differ. What's required of that set is the defining property of Reed-Solomon.
+pub proof fn sources_determine_targets(
+  layout: Layout,
+  failure: Failure,
+  differing: Set<Label>,
+  step: Step,
+) {
+  require every group in layout.groups { is_none_or_beyond_parity(group, differing) }
+  require recover(layout, failure).steps.has(step)
+  require every label in differing { not holds_label(layout, step.sources, label) }
+  claim every target in step.targets { not differing.has(layout.cells[target].label) }
+
+  enough_sources_determine_targets(layout, differing, step)
 }
 
 // Whatever the blocks hold, the XOR of a step's sources is what its target held, unless it uses a
@@ -219,9 +258,7 @@ fn restore_round(
   claim if result {
     readable.count(is_there => not is_there) < (old readable).count(is_there => not is_there)
   } else {
-    every step: Step {
-      if is_possible(layout, readable, step) { are_readable(readable, step.targets) }
-    }
+    are_settled(layout, readable, readable.size)
   }
 
   var restored_any = false
@@ -231,11 +268,7 @@ fn restore_round(
     invariant if restored_any {
       readable.count(is_there => not is_there) < (old readable).count(is_there => not is_there)
     } else {
-      readable == old readable and every step: Step, target: Size {
-        if target < cell and step.targets.has(target) and is_possible(layout, readable, step) {
-          readable[target]
-        }
-      }
+      readable == old readable and are_settled(layout, readable, cell)
     }
 
     if readable[cell] { continue }
@@ -276,9 +309,7 @@ fn find_step(layout: Layout, readable: [Bool], target: Size) -> Step? {
   claim if result is some(step) {
     restores(layout, readable, step, target)
   } else {
-    every other: Step {
-      if other.targets.has(target) { not is_possible(layout, readable, other) }
-    }
+    is_out_of_reach(layout, readable, target)
   }
 
   label = layout.cells[target].label
@@ -298,16 +329,6 @@ fn find_step(layout: Layout, readable: [Bool], target: Size) -> Step? {
     }
 
     if step is not none { return step }
-  }
-
-  prove every group in 0..layout.groups.size {
-    if layout.groups[group].has(label) { is_stuck(layout, readable, group, label) }
-  }
-
-  prove every other: Step {
-    if other.targets.has(target) { not is_possible(layout, readable, other) }
-  } by {
-    no_step_restores(layout, readable, target, other)
   }
 
   none

@@ -63,17 +63,95 @@ spec fn is_stuck(layout: Layout, readable: [Bool], at: Int, label: Label) -> Boo
     }
 }
 
-proof fn no_step_restores(layout: Layout, readable: [Bool], target: Size, step: Step) {
-  require is_missing(layout, readable, target), step.targets.has(target)
-  require every at in 0..layout.groups.size {
-    if layout.groups[at].has(layout.cells[target].label) {
-      is_stuck(layout, readable, at, layout.cells[target].label)
+// Whether neither a copy nor any group can give back the cell's block.
+spec fn is_out_of_reach(layout: Layout, readable: [Bool], cell: Size) -> Bool {
+  is_missing(layout, readable, cell) and every at in 0..layout.groups.size {
+    label = layout.cells[cell].label
+    if layout.groups[at].has(label) { is_stuck(layout, readable, at, label) }
+  }
+}
+
+// Whether there's nothing more to be done for any cell before `end`.
+spec fn are_settled(layout: Layout, readable: [Bool], end: Int) -> Bool {
+  every cell in 0..min(end, readable.size) {
+    readable[cell] or is_out_of_reach(layout, readable, cell)
+  }
+}
+
+proof fn stuck_group_lost_too_much(layout: Layout, readable: [Bool], lost: Set<Label>, at: Size) {
+  require readable.size == layout.cells.size, are_settled(layout, readable, readable.size)
+  require at < layout.groups.size
+  require every label: Label {
+    lost.has(label)
+      == (layout.cells.any(cell => cell.label == label)
+        and not has_readable_copy(layout, readable, label))
+  }
+
+  claim is_none_or_beyond_parity(layout.groups[at], lost)
+
+  spec group = layout.groups[at]
+  prove group.has_no_repeats()
+  prove every label: Label {
+    if group.has(label) {
+      lost.has(label) == not has_readable_copy(layout, readable, label)
     }
   }
 
-  claim not is_possible(layout, readable, step)
+  prove every label: Label {
+    if group.has(label) and lost.has(label) { is_stuck(layout, readable, at, label) }
+  }
 
-  if is_possible(layout, readable, step) {
+  prove group.members.count(label => lost.has(label))
+    == absent(layout, readable, group.members).size
+  prove group.parities.count(label => lost.has(label))
+      + present(layout, readable, group.parities).size
+    == group.parities.size
+  if group.members.first_where(label => lost.has(label)) is some(member) {
+    prove lacks_parity(layout, readable, group)
+  } else {
+    prove every parity in group.parities { not lost.has(parity) }
+  }
+}
+
+proof fn enough_sources_determine_targets(layout: Layout, differing: Set<Label>, step: Step) {
+  require every group in layout.groups { is_none_or_beyond_parity(group, differing) }
+  require has_enough_sources(layout, step)
+  require every label: Label {
+    if holds_label(layout, step.sources, label) { not differing.has(label) }
+  }
+
+  claim every target in step.targets { not differing.has(layout.cells[target].label) }
+
+  match step.method {
+    :duplicate => {}
+    :recompute(at) => {
+      spec group = layout.groups[at]
+      prove group.members.count(label => differing.has(label)) == 0
+      prove group.parities.count(label => differing.has(label)) == 0
+    }
+    :solve(at) => {
+      spec group = layout.groups[at]
+      spec targets = step.targets.map(cell => label_of(layout, cell))
+
+      // Only the targets and the parity that isn't read can differ, and those are too few.
+      prove group.has_no_repeats()
+      pigeonhole(group.members.filter(label => differing.has(label)), label => label, targets)
+      prove group.parities.count(label => differing.has(label))
+          + count_held(layout, step.sources, group.parities)
+        <= group.parities.size
+      prove group.members.count(label => differing.has(label)) == 0
+    }
+  }
+}
+
+proof fn no_step_restores(layout: Layout, readable: [Bool], target: Size, step: Step) {
+  require readable.size == layout.cells.size, are_settled(layout, readable, readable.size)
+  require step.targets.has(target), is_possible(layout, readable, step)
+  claim target < readable.size and readable[target]
+
+  prove target < readable.size
+
+  if is_out_of_reach(layout, readable, target) {
     spec label = layout.cells[target].label
     match step.method {
       :duplicate => {}
