@@ -290,16 +290,7 @@ fn mark_readable(edit readable: List<Bool>, cells: [Size]) {
 
   claim readable.count(is_there => not is_there) < (old readable).count(is_there => not is_there)
 
-  for at, cell in cells {
-    invariant readable.size == (old readable).size and every other in 0..readable.size {
-      readable[other] == ((old readable)[other] or cells[..at].has(other))
-    }
-
-    invariant readable.count(is_there => not is_there) + min(at, 1)
-      <= (old readable).count(is_there => not is_there)
-
-    readable[cell] = true
-  }
+  for cell in cells { readable[cell] = true }
 }
 
 // Prefers a copy to parity, since that reads only one block.
@@ -346,11 +337,7 @@ fn recompute(layout: Layout, readable: [Bool], group: Size, target: Size) -> Ste
 
   members = layout.groups[group].members
   var sources = List<Size>()
-  for at, member in members {
-    invariant hold_exactly(layout, sources, members[..at]) and are_readable(readable, sources)
-
-    sources.push(try readable_copy(layout, readable, member))
-  }
+  for member in members { sources.push(try readable_copy(layout, readable, member)) }
 
   Step { targets: [target], method: :recompute(group), sources }
 }

@@ -78,6 +78,8 @@ spec fn are_settled(layout: Layout, readable: [Bool], end: Int) -> Bool {
   }
 }
 
+// A group that has lost a member lacks parity, and one that hasn't would have recomputed its
+// parity.
 proof fn stuck_group_lost_too_much(layout: Layout, readable: [Bool], lost: Set<Label>, at: Size) {
   require readable.size == layout.cells.size, are_settled(layout, readable, readable.size)
   require at < layout.groups.size
@@ -90,7 +92,6 @@ proof fn stuck_group_lost_too_much(layout: Layout, readable: [Bool], lost: Set<L
   claim is_none_or_beyond_parity(layout.groups[at], lost)
 
   spec group = layout.groups[at]
-  prove group.has_no_repeats()
   prove every label: Label {
     if group.has(label) {
       lost.has(label) == not has_readable_copy(layout, readable, label)
@@ -122,25 +123,13 @@ proof fn enough_sources_determine_targets(layout: Layout, differing: Set<Label>,
 
   claim every target in step.targets { not differing.has(layout.cells[target].label) }
 
-  match step.method {
-    :duplicate => {}
-    :recompute(at) => {
-      spec group = layout.groups[at]
-      prove group.members.count(label => differing.has(label)) == 0
-      prove group.parities.count(label => differing.has(label)) == 0
-    }
-    :solve(at) => {
-      spec group = layout.groups[at]
-      spec targets = step.targets.map(cell => label_of(layout, cell))
+  if step.method is :solve(at) {
+    spec group = layout.groups[at]
+    spec targets = step.targets.map(cell => label_of(layout, cell))
 
-      // Only the targets and the parity that isn't read can differ, and those are too few.
-      prove group.has_no_repeats()
-      pigeonhole(group.members.filter(label => differing.has(label)), label => label, targets)
-      prove group.parities.count(label => differing.has(label))
-          + count_held(layout, step.sources, group.parities)
-        <= group.parities.size
-      prove group.members.count(label => differing.has(label)) == 0
-    }
+    // Only the targets and the parity that isn't read can differ, and those are too few.
+    prove group.has_no_repeats()
+    pigeonhole(group.members.filter(label => differing.has(label)), label => label, targets)
   }
 }
 
@@ -149,19 +138,7 @@ proof fn no_step_restores(layout: Layout, readable: [Bool], target: Size, step: 
   require step.targets.has(target), is_possible(layout, readable, step)
   claim target < readable.size and readable[target]
 
-  prove target < readable.size
-
-  if is_out_of_reach(layout, readable, target) {
-    spec label = layout.cells[target].label
-    match step.method {
-      :duplicate => {}
-      :recompute(at) => { prove layout.groups[at].parities.has(label) }
-      :solve(at) => {
-        prove layout.groups[at].members.has(label) and layout.groups[at].has_no_repeats()
-        solving_needs_parity(layout, readable, step)
-      }
-    }
-  }
+  solving_needs_parity(layout, readable, step)
 }
 
 // Each missing member needs a target of its own, and each target a readable parity block.
@@ -182,6 +159,7 @@ spec fn label_of(layout: Layout, cell: Size) -> Label {
   if layout.cells.get(cell) is some(found) { found.label } else { "" }
 }
 
+// The members that are missing, and as many readable parity blocks, make a valid and exact step.
 proof fn solving_works(
   layout: Layout,
   readable: [Bool],
@@ -203,14 +181,7 @@ proof fn solving_works(
   spec used = present(layout, readable, group.parities)[..step.targets.size]
   spec kept = present(layout, readable, group.members)
   prove group.has_no_repeats()
-  prove hold_exactly(layout, step.sources, kept + used)
-  holds_just(layout, step.targets, absent(layout, readable, group.members))
   holds_just(layout, step.sources, kept + used)
-  filter_same(
-    group.members,
-    member => holds_label(layout, step.targets, member),
-    member => not has_readable_copy(layout, readable, member),
-  )
   filter_same(
     group.members,
     member => not holds_label(layout, step.targets, member),
@@ -250,7 +221,6 @@ proof fn finished_order_covers(layout: Layout, failure: Failure, finished: [Step
 
   if other.last() is some(last) {
     finished_order_covers(layout, failure, finished, other[..other.size - 1])
-    prove can_be_read(layout, failure, finished, last)
   }
 }
 
