@@ -38,6 +38,38 @@ expect_count $((8 * 600 + 960 * 200)) ' from '
 "$PROGRAM" --summary < plan > summary
 head -n "$(wc -l < summary)" report | cmp - summary
 
+# Draws 10 machines of 4 disks, with 100 blocks on each disk. Each row is a group of 20 members and
+# 20 parity blocks, so a search through a group's subsets would never end.
+awk -v machines=10 -v bays=4 -v rows=100 'BEGIN {
+  disks = machines * bays
+  for (m = 1; m <= machines; m++) printf "|%-" (9 * bays - 1) "s", "m" m
+  print "|"
+  for (d = 1; d <= disks; d++) printf "|%-8s", "d" d
+  print "|"
+  for (r = 1; r <= rows; r++) {
+    for (d = 1; d <= disks; d++) printf "|%-8s", r "." d
+    print "|"
+  }
+  for (r = 1; r <= rows; r++) {
+    members = parities = ""
+    for (d = 1; d <= disks / 2; d++) {
+      members = members " " r "." d
+      parities = parities " " r "." (d + disks / 2)
+    }
+    print "parity" parities " =" members
+    print "file f" r " =" members
+  }
+}' > wide
+
+"$PROGRAM" wide > report
+expect_count 1 '^Usable space: 2,000 blocks$'
+expect_count 1 '^Losing one machine: 10 of 10 safe$'
+expect_count 1 '^Losing two disks: 780 of 780 safe$'
+
+# In each row, a failure takes one solve if it loses any members, and a recompute for each parity.
+expect_count $(((5 + 190 + 400) * 100)) ' solve '
+expect_count $(((5 * 4 + 190 * 2 + 400) * 100)) ' recompute '
+
 # A report that can't be written isn't a success.
 if [ -w /dev/full ]; then
   code=0
