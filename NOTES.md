@@ -45,9 +45,9 @@ None.
   under the bottom edge of another. Otherwise, every row below the disks' names is read as blocks.
 - Parity, file and size lines go above or below the drawing, and may end with a `#` comment. Their
   blocks are separated by spaces, commas or `+`, have to be drawn, and can't be on a line twice.
-- A parity line marks one group, with one or more parity blocks. Each of those has just that group of
-  its own. It can be a member of groups on later lines, but not part of a file.
+- A parity line marks one group, with one or more parity blocks. Each of those has just that group
+  of its own. It can be a member of groups on later lines, but not part of a file.
 - Files may share a block. A file can't be called `block A` while a data block A is in no file.
-- A block size has up to three decimals and a unit from B to PB or PiB. Totals stay in that unit, and
-  a size whose total is too large to hold is refused.
+- A block size has up to three decimals and a unit from B to PB or PiB. Totals stay in that unit,
+  and a size whose total is too large to hold is refused.
 - A plan is UTF-8 with no control characters. Only its first mistake is reported.

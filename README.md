@@ -66,12 +66,46 @@ If machine desk dies (ssd, hdd)
   2.  solve  A3 on desk:hdd  from A2 on attic:sdb + P2 on pi:usb
 ```
 
-Each step writes a block to the disk that replaces a dead one. `copy` reads another copy, `solve`
-gets a missing member from the rest of its group, and `recompute` makes parity from its members.
+Each step writes to the disks that replace the dead ones. `copy` reads another copy, `solve` gets a
+group's missing members from the rest of it, and `recompute` makes one parity block from its
+members.
 
 The exit code is 0 after a report, even one with losses, 1 for a mistake in the plan, 2 for a wrong
 option or unreadable input, and 3 if the report couldn't be written. If a pipe's reader stops
 early, as `head` does, the command ends quietly with 141.
+
+## RAID 6 and erasure codes
+
+A group can have any number of parity blocks. This is [RAID 6](examples/raid6.txt):
+
+```text
+| nas                    |
+| d1 | d2 | d3 | d4 | d5 |
+| A  | B  | C  | P  | Q  |
+
+parity P Q = A B C
+file photos = A B C
+```
+
+Its [report](examples/raid6.report) has all ten pairs of disks as safe, with steps such as:
+
+```text
+If nas:d1 and nas:d2 die
+  No files are lost.
+  1.  solve  A on nas:d1, B on nas:d2  from C on nas:d3 + P on nas:d4 + Q on nas:d5
+```
+
+With several parity blocks, `+` means "read together", not XOR. As in Reed-Solomon, a group restores
+its missing members if it has at least as many different readable parity blocks, and otherwise
+restores none.
+
+Keep a group's parity on one line. What one group restores can unlock another, but two lines are
+never solved together. If lines have the same members, the report's first paragraph ends with a
+hint:
+
+```text
+Same members, but solved apart: P, Q (for RAID 6, use one parity line)
+```
 
 ## Drawing a plan
 
@@ -83,12 +117,31 @@ early, as `head` does, the command ends quietly with 141.
   above the disks' names is refused, unless it pads a row of names and borders give both of those
   rows a box of their own.
 - A label is one word of letters, digits, `_`, `-` and `.`. Repeat a label to draw a copy.
-- `parity P = A + B` marks a group, in which any one of P, A and B follows from the others. Groups
-  may overlap, but each is solved alone, so two groups over the same blocks don't act as RAID 6.
+- `parity P = A + B` marks a group, in which any one of P, A and B follows from the others. With
+  `parity P Q = A B C`, any two do. Groups may overlap, but each is solved alone.
 - `file NAME = A B` names a file. A data block that's in no file is reported as `block A`.
-- `block size = 500 GB` is optional. All blocks are the same size.
+- `block size = 500 GB` is optional.
 - Draw all machines side by side, with one row for each name. Every row below those is blocks.
 - A line that starts with `#` is a comment.
+
+## Limits
+
+**A title row, a row of disk sizes or a missing row of names is misread.** The first two rows of
+text are always the machines and the disks, and every later row is blocks. Where the walls line up,
+names or sizes then count as usable space, or blocks are taken for names, and a failure may wrongly
+be called safe. Put titles and sizes in comments, and check the report's disks and its line "Data
+blocks in no file".
+
+- The same goes for a machine that's drawn under another, unless it's set apart or has its own box.
+- A blank row that shares a box with just one row of text is padding, and a row such as `| -- |` is
+  a border. If either was meant as names, the next row is read as those names.
+- All blocks are the same size. Draw a larger file as more blocks.
+- A data block needn't be in a file, so a stray label, or parity whose line was forgotten, is data.
+- Labels and names are compared character by character, though an accent is the same however it's
+  typed. So a Latin A, a Cyrillic А and the `--A--` in `+--A--+` are three blocks, and two names may
+  differ by just an invisible character.
+- A file's name may have a comma, so the summary's `LOSES a, b` may be one file or two. The
+  failure's own section has a line for each.
 
 ## What's proved, and what's tested
 
@@ -104,7 +157,8 @@ Proved about reading a plan:
 - Rows that don't line up like that are refused, and so are two machines, or two disks of a machine,
   whose names have exactly the same characters. Once rows are taken as one drawing and line up,
   they're only refused for a name or a label.
-- The plan has exactly the groups, files and size on the other lines, each with all of its blocks.
+- The plan has exactly the groups, files and size on the other lines, each with all of the blocks
+  after its `=`.
 - Those blocks are all drawn. No block is in a group twice, no parity block has two groups of its
   own or depends on itself, and a file holds only data.
 
@@ -113,9 +167,14 @@ Proved about each failure:
 - The lists of failures have each machine and each pair of different disks exactly once, and nothing
   else. A machine's failure takes all of its disks and no others.
 - Each rebuilding step reads only blocks that survived or were restored earlier.
-- A step reads one copy, or each other block of its group once, and nothing more. So if parity is
-  the XOR of its members, every step gives back the right contents, whatever the blocks hold.
+- A step reads one copy, or all of a group's members, or the members that it doesn't restore and
+  exactly one different parity block for each that it does. It reads nothing more.
+- Every step gives back the right contents, whatever the blocks hold. If its group has one parity
+  block, the XOR of its members, they're the XOR of its sources. With several, the sources leave
+  just one answer, given a code such as Reed-Solomon, in which any change to a group changes more
+  blocks than it has parity blocks. That Reed-Solomon is such a code is only tested.
 - One parity block never restores two unknowns, whether in one step or in several.
+- A group loses none of its blocks, unless it loses more of them than it has parity blocks.
 - The search ends, and no other order of such steps would have saved a block that it calls lost.
 - A file is lost exactly when one of its blocks is, and every data block counts toward some file.
   Only the listed files, and the data blocks that are in none of them, can be called lost.
@@ -124,18 +183,20 @@ Proved about each failure:
 Only tested:
 
 - Cutting the text into lines, a row at its walls, and any other line into its words. That includes
-  which characters make a name or a label, the words before an `=`, and reading a size.
+  which characters make a name or a label, the words before an `=` (a line's parity blocks among
+  them), and reading a size.
 - That valid parity, file and size lines are accepted, and the wording of each mistake.
 - That a blank row of names is refused, and so is a second drawing that's set apart from the first
-  or has its own box. NOTES.md has the drawings in which these can't be seen.
-- Which of the valid orders is chosen, and which copy or group a step uses.
-- Putting the report together, with its counts, its sizes in bytes and each step's verb.
+  or has its own box. Limits, above, has the drawings in which these can't be seen.
+- Which of the valid orders is chosen, which copy, group or parity blocks a step uses, and which of
+  a block's places it writes first.
+- Putting the report together, with its counts, its sizes in bytes, its hints and each step's verb.
 
 The tests draw random plans in many styles. They check that each reads back as it was drawn, and is
 refused once a wall or a name leaves a doubt. After random typos, a plan has to be refused or read
 just as a separate, plain reader has it. Every line of its report is compared with a separate model,
-apart from padding, and the printed steps are carried out with XOR. A script runs 48 disks of 100
-blocks.
+apart from padding, and the printed steps are carried out with XOR and a real Reed-Solomon code. A
+script runs 48 disks of 100 blocks, and 100 groups of 20 members and 20 parity blocks.
 
 Checked on every run, and the plan is refused otherwise: the block size can be added up over all the
 blocks, no name has a wall inside it, and no two things that can be called lost share a name.
