@@ -178,7 +178,7 @@ pub proof fn no_order_saves_more(layout: Layout, failure: Failure, other: [Step]
 }
 
 // Once a step has used a group, all of that group's members are known. So its parity can't go on to
-// restore more unknowns in a later step.
+// restore more unknowns in a later step. If it has just one parity block, that's known too.
 pub proof fn parity_restores_one_unknown(
   layout: Layout,
   failure: Failure,
@@ -190,8 +190,19 @@ pub proof fn parity_restores_one_unknown(
   require is_valid_order(layout, failure, steps), first < later < steps.size
   require steps[first].method == :solve(group) or steps[first].method == :recompute(group)
   require steps[later].method == :solve(group)
+    or (steps[later].method == :recompute(group) and layout.groups[group].parities.size == 1)
   claim every target in steps[later].targets {
     is_known(layout, failure, steps[..later], layout.cells[target].label)
+  }
+
+  // The first step read or restored each of those blocks. Without these, the search is long.
+  spec used = steps[first]
+  prove can_follow(layout, failure, steps[..first], used)
+  prove has_enough_sources(layout, steps[later])
+  prove every label: Label {
+    if holds_label(layout, used.sources, label) or holds_label(layout, used.targets, label) {
+      is_known(layout, failure, steps[..later], label)
+    }
   }
 }
 
