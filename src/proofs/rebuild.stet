@@ -193,7 +193,6 @@ proof fn solving_works(
     parity => used.has(parity),
   )
   count_of_subset(group.parities, used)
-  prove count_held(layout, step.sources, group.parities) == step.targets.size
   prove solves_exactly(layout, group, step)
 }
 
