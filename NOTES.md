@@ -1,7 +1,11 @@
 # Notes
 
 ## Open questions
-None.
+- **May `--first` put other steps ahead of the file's?** The ticket says that the file's steps come
+  first, and that each reads what it does today. But one of them may read a block that another step
+  restores, as when `solve B` reads the copy of A that was just made. Moved ahead of that step, it
+  would read an empty disk, against rule 3. So rule 3 wins: the steps that the file's steps need
+  come first too. Where they need no others, the order is exactly the ticket's.
 
 ## Rules that must always hold
 1. Losing a machine loses every disk under its heading, and no other.
@@ -15,6 +19,8 @@ None.
 7. If it isn't clear which disk a block is on, or which machine a disk is in, my drawing is refused.
 8. Each rebuilding step gives back what its blocks held before the failure.
 9. The report is about the plan that I wrote, with no disk, block, group member or file left out.
+10. `--first` changes only the order and numbers of the steps. None is added, dropped or repeated,
+    and the verdicts and losses stay the same.
 
 ## Other rules
 - A dead disk is replaced by an empty one, and every block that can be restored goes back where it
@@ -31,6 +37,15 @@ None.
 - A `solve` step lists its targets in the line's order. It reads the readable members, and then the
   first readable parity blocks, one for each target, both in the line's order.
 - A group gives back its own parity only by `recompute`, one block to a step, from all its members.
+- `--first NAME` puts each failure's steps in two parts, and each part keeps the order above. The
+  first has the steps that write any of the file's blocks, and those that restore a place that a
+  step in that part reads. The second has the rest.
+- Extra copies, shared blocks and what's left of a lost file all count as the file's. A `recompute`
+  only comes first if it's needed. A step keeps its sources, even where another copy would spare it
+  the wait.
+- NAME is a file or a `block A`, as the report prints it. An unknown name exits with 2, even with
+  `--summary`, but a mistake in the plan is reported ahead of it. A second `--first`, or one with no
+  name, exits with 2 before the plan is read.
 - "Lost parity" lists blocks in the order of their lines, and then in each line's order.
 - Parity lines that have the same members, in any order, get a hint at the end of the report's first
   paragraph. It lists their parity blocks as written. Each such set of lines gets one hint, in the
