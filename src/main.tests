@@ -132,3 +132,78 @@ test "each kind of trouble has its exit code, and prints no report" with scenari
     expect run_command("--wrong").exit_code == 2
   })
 }
+
+test "--first puts a file's steps ahead of the others" with scenarios {
+  with_tool(() => {
+    write_file("plan.txt", golden_file("first_copy.txt"))
+    expect run_command("--first taxes plan.txt")
+      == CommandResult { stdout: golden_file("first_copy.report").utf8_lossy() }
+  })
+}
+
+test "--first counts any of a solve's targets, and lost, loose and shared blocks" with scenarios {
+  (file, name) = each(
+    ("tax returns", "first_solve"),
+    ("work", "first_lost"),
+    ("block C", "first_loose"),
+    ("album", "first_shared"),
+  )
+  expect_report("--first '{file}'", golden_file("{name}.txt"), golden_file("{name}.report"))
+}
+
+test "--first leaves the summary as it is" with scenarios {
+  expect_report(
+    "--summary --first photos",
+    golden_file("first_copy.txt"),
+    golden_file("first_copy.summary"),
+  )
+}
+
+test "--first takes an accent however it's typed, and a name with a dash after =" with scenarios {
+  plan = "|a|b|\n|1|1|\n|A|A|\n|B|B|\nfile été = B\nfile cafe\u{301} = B\nfile -old = B"
+  option = each("--first été", "--first e\u{301}te\u{301}", "--first café", "--first=-old")
+  with_tool(() => {
+    expect run_command(option, input: plan).stdout.contains("1.  copy  B on a:1")
+  })
+}
+
+test "--first refuses a name that the report wouldn't print, even in a summary" with scenarios {
+  name = each("Taxes", "tax", "taxes ", "T", "block T", "block P", "")
+  options = each("--first", "--summary --first")
+  with_tool(() => {
+    expect run_command("{options} '{name}'", input: golden_file("first_copy.txt"))
+      == CommandResult {
+        exit_code: 2,
+        stderr: "which-disks: the plan has no file called '{name}'\n",
+      }
+  })
+}
+
+test "a mistake in the plan is reported ahead of an unknown name" with scenarios {
+  plan = golden_file("first_copy.txt").replace("taxes = T", "taxes = T9")
+  with_tool(() => {
+    expect run_command("--first music", input: plan)
+      == CommandResult { exit_code: 1, stderr: "which-disks: line 8: 'T9' isn't on any disk\n" }
+  })
+}
+
+test "--first needs exactly one name" with scenarios {
+  (options, message) = each(
+    ("--first taxes --first photos", "--first was given twice"),
+    ("--first taxes --first taxes", "--first was given twice"),
+    ("--first", "--first needs a value"),
+    ("--first --summary", "--first needs a value"),
+  )
+  with_tool(() => {
+    refused = run_command("home.txt {options}")
+    expect refused.exit_code == 2 and refused.stdout == "" and refused.stderr.contains(message)
+  })
+}
+
+test "--summary may be repeated, unlike --first" with scenarios {
+  expect_report("-s --summary", home, home_summary)
+}
+
+test "the help lists --first" with scenarios {
+  with_tool(() => { expect run_command("--help").stdout.contains("--first NAME") })
+}

@@ -96,6 +96,12 @@ pub fn Plan.all_files(self) -> List<File> {
   @files + @loose_blocks().map(label => File { name: "block {label}", blocks: [label] })
 }
 
+// Finds a file by its name in the report. As in the plan, an accent may be typed either way.
+pub fn Plan.file_named(self, name: Str) -> File? {
+  normalized = unicode.nfc(name)
+  @all_files().first_where(file => file.name == normalized)
+}
+
 type Line = blank | comment | no_text(Shape) | row(Row) | entry(Entry)
 
 fn read_lines(input: [u8]) -> (List<Row>, List<Entry>) {

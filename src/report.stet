@@ -2,10 +2,11 @@
 import unicode
 import ./block_size { BlockSize }
 import ./failure { Failure, of_each_machine, of_each_pair }
-import ./layout { Layout }
+import ./layout { Label, Layout }
 import ./legend { File }
 import ./outcome { Outcome }
 import ./plan { Plan }
+import ./priority { put_first }
 import ./rebuild { Method, Step }
 
 // Usable space, and then one line for each failure.
@@ -76,15 +77,16 @@ fn name_of(failure: Failure) -> Text {
 }
 
 // Passes on a section for each failure. There are about half as many as the square of the number of
-// disks, so each is worked out again here, and not kept from the summary.
-pub fn each_section<E>(plan: Plan, handle: fn(Str) fails E) {
+// disks, so each is worked out again here, and not kept from the summary. The steps for the
+// wanted blocks come first.
+pub fn each_section<E>(plan: Plan, wanted: Set<Label>, handle: fn(Str) fails E) {
   files = plan.all_files()
   for failure in of_each_machine(plan.layout.disks) + of_each_pair(plan.layout.disks) {
-    handle(section(plan.layout, failure, Outcome.of(plan.layout, files, failure)))
+    handle(section(plan.layout, failure, Outcome.of(plan.layout, files, failure), wanted))
   }
 }
 
-fn section(layout: Layout, failure: Failure, outcome: Outcome) -> Text {
+fn section(layout: Layout, failure: Failure, outcome: Outcome, wanted: Set<Label>) -> Text {
   lost = outcome.recovery.lost
   var text = "\n{heading(layout, failure)}\n"
   if outcome.lost_files.is_empty() { text.add("  No files are lost.\n") }
@@ -95,7 +97,7 @@ fn section(layout: Layout, failure: Failure, outcome: Outcome) -> Text {
 
   lost_parity = layout.groups.flat_map(group => group.parities.filter(parity => lost.has(parity)))
   if not lost_parity.is_empty() { text.add("  Lost parity: {lost_parity.join(", ")}\n") }
-  text + order(layout, outcome.recovery.steps)
+  text + order(layout, put_first(layout, wanted, outcome.recovery.steps))
 }
 
 fn heading(layout: Layout, failure: Failure) -> Text {

@@ -190,7 +190,7 @@ fn unpadded(printed: Str) -> List<Text> {
 
 fn sections_of(plan: Plan) -> List<Text> {
   var sections = List<Text>()
-  each_section(plan, text => sections.push(text))
+  each_section(plan, Set(), text => sections.push(text))
   sections
 }
 
@@ -299,5 +299,5 @@ test "a damaged plan is refused or reported, with no panic" (edits: List<(u16, u
 
   plan = Plan.parse(input) catch _ { return }
   expect summary(plan).starts_with("Usable space: ")
-  each_section(plan, text => { expect text.starts_with("\nIf ") })
+  each_section(plan, Set(), text => { expect text.starts_with("\nIf ") })
 }

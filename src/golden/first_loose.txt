@@ -1,0 +1,7 @@
+| desk | pi  |
+| ssd  | usb |
+| A    | A   |
+| B    | C   |
+| C    | B   |
+
+file photos = A B
