@@ -1,12 +1,24 @@
 // Draws random plans as text, and checks what's printed against a model that's written from the
 // spec and NOTES.md. The model gives each block real contents, and carries out the printed steps
 // with XOR and Reed-Solomon.
-import ./model { Drive, Model }
+import random
+import ./model { Drive, Model, pick }
 import ./reed_solomon { decode, encode }
 import ./sketch { random_plan }
 
 // One failure, with its name in the summary and the heading of its section.
 data Loss { name: Text, heading: Text, dead: List<Drive> }
+
+// Two copies on one disk are printed alike, so a place has its position in the drawing too.
+data Place { at: Int, label: Text, disk: Text }
+
+data Action { verb: Text, targets: List<Place>, sources: List<Place> }
+
+fn Action.text(self) -> Text {
+  targets = @targets.map(place => "{place.label} on {place.disk}").join(", ")
+  sources = @sources.map(place => "{place.label} on {place.disk}").join(" + ")
+  "{@verb} {targets} from {sources}"
+}
 
 fn Model.machine_losses(self) -> List<Loss> {
   @drives.group_by(drive => drive.machine).map((name, dead) => {
@@ -55,11 +67,17 @@ fn Model.unfiled(self) -> List<Text> {
   })
 }
 
+// Each name that the report can print, and its blocks.
+fn Model.named_files(self) -> Map<Text, List<Text>> {
+  var files = copy @files
+  for label in @unfiled() { files["block {label}"] = [label] }
+  files
+}
+
 // Each lost file's name, and its missing blocks.
 fn Model.lost_files(self, dead: [Drive]) -> Map<Text, List<Text>> {
   known = @recoverable(dead)
-  var files = copy @files
-  for label in @unfiled() { files["block {label}"] = [label] }
+  var files = @named_files()
   for _, edit labels in files { labels.retain(label => not known.has(label)) }
   files.filter((_, missing) => not missing.is_empty())
 }
@@ -108,7 +126,7 @@ fn Model.verdict_lines(self, title: Str, losses: [Loss]) -> List<Text> {
   lines
 }
 
-fn Model.section_lines(self, loss: Loss) -> List<Text> {
+fn Model.section_lines(self, loss: Loss, first: [Text] = []) -> List<Text> {
   var lines: List<Text> = ["", loss.heading]
   lost = @lost_files(loss.dead)
   if lost.is_empty() { lines.push("  No files are lost.") }
@@ -120,40 +138,55 @@ fn Model.section_lines(self, loss: Loss) -> List<Text> {
   lost_parity = @parities().filter(label => not known.has(label))
   if not lost_parity.is_empty() { lines.push("  Lost parity: {lost_parity.join(", ")}") }
 
-  steps = @steps(loss.dead)
+  steps = with_first(first, @steps(loss.dead))
   if steps.is_empty() { lines.push("  Nothing to rebuild.") }
-  for at, step in steps { lines.push("  {at + 1}. {step}") }
+  for at, step in steps { lines.push("  {at + 1}. {step.text()}") }
   lines
 }
 
+// The steps that write any of the blocks come first. Another step only joins them if one of them
+// would otherwise read a place before it's written.
+fn with_first(first: [Text], steps: [Action]) -> List<Action> {
+  var early = steps.filter(step => step.targets.any(place => first.has(place.label)))
+  loop {
+    late = steps.filter(step => not early.has(step))
+    places_read = early.flat_map(step => step.sources)
+    needed = late.first_where(step => step.targets.any(place => places_read.has(place)))
+      else return early + late
+    early = steps.filter(step => early.has(step) or step == needed)
+  }
+}
+
 // Goes through the drawing row by row, and around again as long as that restores something.
-fn Model.steps(self, dead: [Drive]) -> List<Text> {
+fn Model.steps(self, dead: [Drive]) -> List<Action> {
   copies = @copies()
-  var is_there = copies.map(((_, drive)) => not dead.has(drive)), steps = List<Text>()
+  var is_there = copies.map(((_, drive)) => not dead.has(drive)), steps = List<Action>()
   loop {
     taken = steps.size
     for at, (label, _) in copies {
       if is_there[at] { continue }
 
-      var first_copies = Map<Text, Text>()
+      var first_copies = Map<Text, Place>()
       for other, (found, on) in copies {
         if is_there[other] and not first_copies.has(found) {
-          first_copies[found] = "{found} on {on.title()}"
+          first_copies[found] = Place { at: other, label: found, disk: on.title() }
         }
       }
 
       (verb, targets, sources) = @way_to_restore(label, Set.of(first_copies.keys())) else continue
-      var written = List<Text>()
+      var written = List<Place>()
       for target in targets {
         first_place = copies.find_where(((found, _)) => found == target) else panic("it's drawn")
         cell = if target == label { at } else { first_place }
-        written.push("{target} on {copies[cell].1.title()}")
+        written.push(Place { at: cell, label: target, disk: copies[cell].1.title() })
         is_there[cell] = true
       }
 
-      steps.push(
-        "{verb} {written.join(", ")} from {sources.map(source => first_copies[source]).join(" + ")}"
-      )
+      steps.push(Action {
+        verb,
+        targets: written,
+        sources: sources.map(source => first_copies[source]),
+      })
     }
 
     if steps.size == taken { return steps }
@@ -188,9 +221,14 @@ fn unpadded(printed: Str) -> List<Text> {
   })
 }
 
-fn sections_of(plan: Plan) -> List<Text> {
+fn sections_of(plan: Plan, first: Str? = none) -> List<Text> {
+  var wanted = Set<Label>()
+  if first is some(name) {
+    wanted.extend((plan.file_named(name) else panic("it's a file")).blocks)
+  }
+
   var sections = List<Text>()
-  each_section(plan, Set(), text => sections.push(text))
+  each_section(plan, wanted, text => sections.push(text))
   sections
 }
 
@@ -203,6 +241,22 @@ test "every line of the report matches the model" (seed: u64) {
   sections = sections_of(plan)
   expect sections.size == losses.size
   for at, loss in losses { expect unpadded(sections[at]) == model.section_lines(loss) }
+}
+
+test "with any file first, every line of each section matches the model" (seed: u64) {
+  (model, text) = random_plan(seed)
+  (name, labels) = model.random_file(seed)
+  sections = sections_of(Plan.parse(text), name)
+  losses = model.machine_losses() + model.pair_losses()
+  expect sections.size == losses.size
+  for at, loss in losses {
+    expect unpadded(sections[at]) == model.section_lines(loss, labels)
+  }
+}
+
+fn Model.random_file(self, seed: u64) -> (Text, List<Text>) {
+  var rng = random.new(seed)
+  pick(edit rng, @named_files().map((name, labels) => (name, labels)))
 }
 
 fn label_at(place: Str) -> Text { place.cut(' ').0 }
@@ -265,6 +319,18 @@ test "the printed steps put the right contents back, for all that can be restore
     })
 
     expect model.follow_steps(loss.dead, sections[at]).sorted() == restorable.sorted()
+  }
+}
+
+// Nor does this. Carrying out a step fails if it reads a place that isn't back yet.
+test "with any file first, the printed steps still work, and write the same places" (seed: u64) {
+  (model, text) = random_plan(seed)
+  plan = Plan.parse(text)
+  usual = sections_of(plan)
+  reordered = sections_of(plan, model.random_file(seed).0)
+  for at, loss in model.machine_losses() + model.pair_losses() {
+    expect model.follow_steps(loss.dead, reordered[at]).sorted()
+      == model.follow_steps(loss.dead, usual[at]).sorted()
   }
 }
 
