@@ -38,6 +38,13 @@ expect_count $((8 * 600 + 960 * 200)) ' from '
 "$PROGRAM" --summary < plan > summary
 head -n "$(wc -l < summary)" report | cmp - summary
 
+# The last row's file comes first wherever it can be solved, and the lines are otherwise the same.
+unnumbered() { sed 's/^ *[0-9]*\.  //' "$1" | LC_ALL=C sort; }
+unnumbered report > usual
+"$PROGRAM" --first f100.6 plan > report
+unnumbered report | cmp - usual
+expect_count $((7 + 7 * 40)) '^ *1\.  solve  *100\.6\.'
+
 # Draws 10 machines of 4 disks, with 100 blocks on each disk. Each row is a group of 20 members and
 # 20 parity blocks, so a search through a group's subsets would never end.
 awk -v machines=10 -v bays=4 -v rows=100 'BEGIN {
