@@ -98,6 +98,9 @@ pub fn Plan.all_files(self) -> List<File> {
 
 // Finds a file by its name in the report. As in the plan, an accent may be typed either way.
 pub fn Plan.file_named(self, name: Str) -> File? {
+  claim (result is not none) == @all_files().any(file => file.name == unicode.nfc(name))
+  claim if result is some(file) { @all_files().has(file) and file.name == unicode.nfc(name) }
+
   normalized = unicode.nfc(name)
   @all_files().first_where(file => file.name == normalized)
 }
