@@ -6,6 +6,7 @@ and each pair of disks, and reports usable space, lost files and the order to re
     stet build -o tmp/which-disks
     tmp/which-disks examples/home.txt
     tmp/which-disks --summary < examples/home.txt    # leaves out the rebuilding orders
+    tmp/which-disks --first taxes examples/home.txt  # gets that file back first
 
 That plan is:
 
@@ -71,8 +72,40 @@ group's missing members from the rest of it, and `recompute` makes one parity bl
 members.
 
 The exit code is 0 after a report, even one with losses, 1 for a mistake in the plan, 2 for a wrong
-option or unreadable input, and 3 if the report couldn't be written. If a pipe's reader stops
-early, as `head` does, the command ends quietly with 141.
+option, an unknown name after `--first` or unreadable input, and 3 if the report couldn't be
+written. If a pipe's reader stops early, as `head` does, the command ends quietly with 141.
+
+## Getting one file back first
+
+With `--first NAME`, the steps that write any of that file's blocks come first in each section. The
+others follow, and each part keeps its usual order. Only the order and the numbers change. NAME is
+as the report prints it, as in `--first "tax returns"` or `--first "block C"`. If it starts with a
+dash, write `--first=-old`.
+
+A step can't read a block that isn't back yet, so any steps that the file's steps need come first
+too. In [this plan](examples/first.txt), T is solved from the restored copy of A:
+
+```text
+| attic     | desk | pi  |
+| sda | sdb | hdd  | usb |
+| M   | A   | A    | M   |
+| T   |     |      | P   |
+
+parity P = A + T
+file music = M
+file films = A
+file taxes = T
+```
+
+So its [report](examples/first.report) with `--first taxes` has A ahead of T, and leaves M for last:
+
+```text
+If machine attic dies (sda, sdb)
+  No files are lost.
+  1.  copy   A on attic:sdb  from A on desk:hdd
+  2.  solve  T on attic:sda  from A on attic:sdb + P on pi:usb
+  3.  copy   M on attic:sda  from M on pi:usb
+```
 
 ## RAID 6 and erasure codes
 
@@ -180,6 +213,14 @@ Proved about each failure:
   Only the listed files, and the data blocks that are in none of them, can be called lost.
 - The set of blocks that's counted as usable space has each data block once, and no parity.
 
+Proved about `--first`:
+
+- No step is added, dropped, repeated or changed, and each still reads only blocks that survived or
+  were restored earlier. With no blocks to put first, the order stays as it is.
+- The steps that write the file's blocks, and those that they depend on, come before all others.
+  Each part keeps its order. No other step joins the file's if they can be carried out first alone.
+- A name finds the file that has it, and finds nothing if no file does.
+
 Only tested:
 
 - Cutting the text into lines, a row at its walls, and any other line into its words. That includes
@@ -188,15 +229,18 @@ Only tested:
 - That valid parity, file and size lines are accepted, and the wording of each mistake.
 - That a blank row of names is refused, and so is a second drawing that's set apart from the first
   or has its own box. Limits, above, has the drawings in which these can't be seen.
-- Which of the valid orders is chosen, which copy, group or parity blocks a step uses, and which of
-  a block's places it writes first.
+- Which of the valid orders is the usual one, which copy, group or parity blocks a step uses, and
+  which of a block's places it writes first.
+- Reading the options, passing on the blocks of the file that `--first` names, and that the verdicts
+  and losses are printed the same with it.
 - Putting the report together, with its counts, its sizes in bytes, its hints and each step's verb.
 
 The tests draw random plans in many styles. They check that each reads back as it was drawn, and is
 refused once a wall or a name leaves a doubt. After random typos, a plan has to be refused or read
 just as a separate, plain reader has it. Every line of its report is compared with a separate model,
-apart from padding, and the printed steps are carried out with XOR and a real Reed-Solomon code. A
-script runs 48 disks of 100 blocks, and 100 groups of 20 members and 20 parity blocks.
+apart from padding, and the printed steps are carried out with XOR and a real Reed-Solomon code. Both
+are done with `--first` too. A script runs 48 disks of 100 blocks, and 100 groups of 20 members and
+20 parity blocks.
 
 Checked on every run, and the plan is refused otherwise: the block size can be added up over all the
 blocks, no name has a wall inside it, and no two things that can be called lost share a name.

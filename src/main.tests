@@ -151,6 +151,13 @@ test "--first counts any of a solve's targets, and lost, loose and shared blocks
   expect_report("--first '{file}'", golden_file("{name}.txt"), golden_file("{name}.report"))
 }
 
+const first: [u8] = embed "../examples/first.txt"
+const first_report: [u8] = embed "../examples/first.report"
+
+test "--first takes along a step that the file needs" with scenarios {
+  expect_report("--first taxes", first, first_report)
+}
+
 test "--first leaves the summary as it is" with scenarios {
   expect_report(
     "--summary --first photos",

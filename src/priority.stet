@@ -1,7 +1,7 @@
 // Reorders a failure's steps, to get some blocks back before the others.
 import ./failure { Failure }
 import ./layout { Label, Layout }
-import ./rebuild { Step, can_follow, is_readable, is_valid_order }
+import ./rebuild { Step, can_follow, is_valid_order }
 
 part proofs/priority
 
