@@ -37,15 +37,11 @@
 - A `solve` step lists its targets in the line's order. It reads the readable members, and then the
   first readable parity blocks, one for each target, both in the line's order.
 - A group gives back its own parity only by `recompute`, one block to a step, from all its members.
-- `--first NAME` puts each failure's steps in two parts, and each part keeps the order above. The
-  first has the steps that write any of the file's blocks, and those that restore a place that a
-  step in that part reads. The second has the rest.
-- Extra copies, shared blocks and what's left of a lost file all count as the file's. A `recompute`
-  only comes first if it's needed. A step keeps its sources, even where another copy would spare it
-  the wait.
-- NAME is a file or a `block A`, as the report prints it. An unknown name exits with 2, even with
-  `--summary`, but a mistake in the plan is reported ahead of it. A second `--first`, or one with no
-  name, exits with 2 before the plan is read.
+- With `--first`, extra copies, shared blocks and what's left of a lost file all count as the
+  file's, and so does a `solve` with any of its blocks as a target. A `recompute` only comes first
+  if it's needed. A step keeps its sources, even where another copy would spare it the wait.
+- The name after `--first` is checked even with `--summary`, but a mistake in the plan is reported
+  ahead of it. A second `--first`, or one with no name, exits with 2 before the plan is read.
 - "Lost parity" lists blocks in the order of their lines, and then in each line's order.
 - Parity lines that have the same members, in any order, get a hint at the end of the report's first
   paragraph. It lists their parity blocks as written. Each such set of lines gets one hint, in the
