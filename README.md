@@ -189,7 +189,7 @@ Proved about reading a plan:
   heading spans it, and each block is on the one disk whose walls it shares.
 - Rows that don't line up like that are refused, and so are two machines, or two disks of a machine,
   whose names have exactly the same characters. Once rows are taken as one drawing and line up,
-  they're only refused for a name or a label.
+  they're only refused for a name, a label or a machine with no disk.
 - The plan has exactly the groups, files and size on the other lines, each with all of the blocks
   after its `=`.
 - Those blocks are all drawn. No block is in a group twice, no parity block has two groups of its
@@ -207,8 +207,9 @@ Proved about each failure:
   just one answer, given a code such as Reed-Solomon, in which any change to a group changes more
   blocks than it has parity blocks. That Reed-Solomon is such a code is only tested.
 - One parity block never restores two unknowns, whether in one step or in several.
-- A group loses none of its blocks, unless it loses more of them than it has parity blocks.
+- If a group is missing no more blocks than it has parity blocks, they all come back.
 - The search ends, and no other order of such steps would have saved a block that it calls lost.
+  Solving two groups together might, but that's never tried.
 - A file is lost exactly when one of its blocks is, and every data block counts toward some file.
   Only the listed files, and the data blocks that are in none of them, can be called lost.
 - The set of blocks that's counted as usable space has each data block once, and no parity.
@@ -216,10 +217,13 @@ Proved about each failure:
 Proved about `--first`:
 
 - No step is added, dropped, repeated or changed, and each still reads only blocks that survived or
-  were restored earlier. With no blocks to put first, the order stays as it is.
-- The steps that write the file's blocks, and those that they depend on, come before all others.
-  Each part keeps its order. No other step joins the file's if they can be carried out first alone.
+  were restored earlier. With no file to put first, the order stays as it is.
+- The steps that write the file's blocks come first, along with any steps that they need, and the
+  rest follow. Each part keeps its order.
 - A name finds the file that has it, and finds nothing if no file does.
+
+That order needn't be the quickest for the file. A step keeps its sources, so it may wait for a
+restored copy of a block even though another copy survived.
 
 Only tested:
 
@@ -233,6 +237,7 @@ Only tested:
   which of a block's places it writes first.
 - Reading the options, passing on the blocks of the file that `--first` names, and that the verdicts
   and losses are printed the same with it.
+- That a data block in no file gets the right name, such as `block C`.
 - Putting the report together, with its counts, its sizes in bytes, its hints and each step's verb.
 
 The tests draw random plans in many styles. They check that each reads back as it was drawn, and is
