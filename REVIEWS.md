@@ -53,3 +53,105 @@ README.md or NOTES.md names each of the first three, so they aren't bugs, but th
    `parity P0 = A0 A1`, `parity P1 = A1 A2` and so on, every A on one disk, and only the last A on
    another, 1,000 groups take 0.1 s, 4,000 take 1.9 s and 10,000 take 13 s. Nobody would draw that
    by hand, so it isn't counted as a bug.
+
+## 2027-01-09, second review: names and ways of drawing
+**Three bugs found**, all in reading the drawing. The first gives a wrong "safe".
+
+Tried, on the built program, where the review above didn't look:
+- About 4,000 machine, disk and file names with one or two punctuation marks inside, and 17 machine
+  names with other scripts, accents or emoji. Only bug 1 was misread.
+- 3,000 random drawings of separate boxes, nested or free-standing and of uneven heights, against
+  what was drawn. None was misread, but 77 were refused, with bug 3's message.
+- Stacked machines and disks, Markdown rules, names inside borders, and a column of row headings.
+- Odd line breaks in comments, a byte order mark in mid-file, `--`, two plans, a path that isn't
+  UTF-8, and a closed input.
+- One very large group, and 2,000 copies of each block.
+
+### Bugs
+1. **A `+-` in a machine's name splits it in two, and losing it is called safe.**
+
+       | DS920+-main | desk |
+       | bay1 | bay2 | ssd  |
+       | T    | T    |      |
+       file taxes = T
+
+   Right: `1 of 2 safe`, with `DS920+-main  LOSES taxes`. README.md says that walls are `|` or
+   box-drawing characters, so both copies of T are under one heading, and SPEC.md says that losing a
+   machine loses every disk under its heading. If the name is unclear, NOTES.md's rule 7 refuses it.
+
+   The program exits with 0 and no warning, and prints:
+
+       Losing one machine: 3 of 3 safe
+         DS920  safe
+         -main  safe
+         desk   safe
+
+   It does the same with borders, with `│` walls, and with `-+`, `+=` or `=+`, when the `+` is right
+   above a wall between disks. `DS920+ main` is read correctly. With the `+` elsewhere, as in
+   `| DS920+-2  |` over `| sda | sdb |`, the plan is refused with "disk 'sdb' isn't wholly under one
+   machine's heading", though it is. An empty disk called `EVO+-2` is tried as two, `EVO` and `-2`.
+
+2. **A machine in its own box under another is read as blocks, if a taller one stands beside them.**
+
+       +-----+  +-----+
+       | pi  |  | nas |
+       | usb |  | sda |
+       | A   |  | A   |
+       +-----+  | B   |
+       +-----+  | C   |
+       | mac |  | D   |
+       | ssd |  +-----+
+       | B   |
+       +-----+
+       file f = A B C D
+
+   Right: refused, with exit code 1. NOTES.md refuses a box of three rows whose top edge is straight
+   under another's bottom edge, and README.md's limit on stacked machines doesn't apply to one that
+   "has its own box". It is refused if nas ends level with pi.
+
+   The program exits with 0, and reports `Usable space: 6 blocks` where there are 4, and
+   `pi  LOSES block mac, block ssd`. It never tries mac or its disk. Two stacked boxes are also
+   misread if a line with just a `|` joins them, like a cable, or if a frame goes around both.
+
+3. **One machine is refused as a second drawing, if its blocks' boxes are out of step.**
+
+       | nas     |
+       | a | | b |
+       +---+ +---+
+       | A | | C |
+       +---+ +---+
+       +---+ +---+
+       | B | | D |
+       +---+ |   |
+       +---+ +---+
+       | E | +---+
+       +---+ | F |
+             +---+
+
+   Right: a report with 6 usable blocks. Every wall lines up, and no box of blocks has three rows, so
+   no rule in README.md or NOTES.md refuses it. It's accepted once D's box is as short as the others.
+
+   The program exits with 1: "line 7: draw all machines side by side, in one drawing with no blank
+   lines". The drawing has one machine and no blank line, so that doesn't say what to change.
+
+### For the owner to decide
+The four points of the review above are still open. These two are new.
+
+1. **One very large group is slow when it can't be solved.** Deal `A0` to `A21599`, and then 2,400
+   parity blocks, row by row over 12 disks, and put them all on one parity line. The report takes
+   128 s, against 1.1 s with the same drawing in 200 groups. 48 disks of 100 blocks, in one group
+   with 100 parity blocks, take 18 s. A PAR2 set has this shape, but only a script would draw it, so
+   it isn't counted as a bug.
+
+2. **A second shelf of disks is read as blocks on the first.** NOTES.md allows this, since the lower
+   box has only two rows, but README.md's Limits only warn of stacked machines. Here sdc and sdd are
+   never tried, and count as usable space: 4 blocks, where 2 were meant.
+
+       | nas       |
+       | sda | sdb |
+       | A   | B   |
+       +-----+-----+
+       +-----+-----+
+       | sdc | sdd |
+       | B   | A   |
+       +-----+-----+
