@@ -1,11 +1,7 @@
 # Notes
 
 ## Open questions
-- **May `--first` put other steps ahead of the file's?** The ticket says that the file's steps come
-  first, and that each reads what it does today. But one of them may read a block that another step
-  restores, as when `solve B` reads the copy of A that was just made. Moved ahead of that step, it
-  would read an empty disk, against rule 3. So rule 3 wins: the steps that the file's steps need
-  come first too. Where they need no others, the order is exactly the ticket's.
+None.
 
 ## Rules that must always hold
 1. Losing a machine loses every disk under its heading, and no other.
