@@ -214,3 +214,11 @@ test "--summary may be repeated, unlike --first" with scenarios {
 test "the help lists --first" with scenarios {
   with_tool(() => { expect run_command("--help").stdout.contains("--first NAME") })
 }
+
+test "a + in a name doesn't split a machine or a disk" with scenarios {
+  expect_report("", golden_file("plus_in_machine.txt"), golden_file("plus_in_machine.report"))
+}
+
+test "a + in a name doesn't get a valid plan refused" with scenarios {
+  expect_report("--summary", golden_file("plus_in_names.txt"), golden_file("plus_in_names.summary"))
+}
