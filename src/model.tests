@@ -38,8 +38,11 @@ pub fn Model.copies(self) -> List<(Text, Drive)> {
   copies
 }
 
-const machine_names: List<Text> = ["attic", "Attic", "old pc", "DS920+", "書斎", "büro", "nas-2"]
-const disk_names: List<Text> = ["sda", "sdb", "1", "bay 2", "箱"]
+const machine_names: List<Text> = [
+  "attic", "Attic", "old pc", "DS920+", "書斎", "büro", "nas-2", "DS920+-main", "a=+b",
+]
+
+const disk_names: List<Text> = ["sda", "sdb", "1", "bay 2", "箱", "EVO+-2", "x-+y"]
 const data_labels: List<Text> = ["A", "a", "A1", "A10", "7", "tax-2", "a_b.c", "写真", "é"]
 const file_names: List<Text> = ["photos", "Photos", "tax returns", "tape #2", "été"]
 

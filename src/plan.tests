@@ -137,6 +137,56 @@ test "a plan reads back as it was drawn, in any style" (seed: u64, as_on_another
     == model.block_gigabytes.map(size => "{size} GB")
 }
 
+// Every name of up to five letters, pluses and strokes.
+fn odd_names() -> List<Text> {
+  var names = List<Text>(), longest: List<Text> = [""]
+  for _ in 0..5 {
+    longest = longest.flat_map(name => ["a", "+", "-", "="].map(next => name + next))
+    names.extend(longest)
+  }
+
+  names.filter(name => name.has('a'))
+}
+
+// Whether the name has a whole border in it, such as +-+ or +=a=+.
+fn holds_a_border(name: Str) -> Bool {
+  name.replace("=", "-").cut_text("+-").1 is some(rest) and "-{rest}".contains("-+")
+}
+
+// The heading is on top of two disks, and `wall` is the column of the wall between them.
+fn machines_under(heading: Str, wall: Int) -> List<Text>? {
+  row = "|" + "x".pad_end(wall - 1) + "|" + "y".pad_end(heading.char_count() - wall - 2) + "|"
+  plan = Plan.parse([heading, row, row].join("\n")) catch _ { return none }
+  plan.layout.disks.map(disk => disk.machine)
+}
+
+test "a machine keeps every disk under its heading, whatever its name" {
+  for name in odd_names() {
+    for wall in 2..name.size + 2 {
+      machines = machines_under("| {name} |", wall)
+      if not holds_a_border(name) { expect machines == [name, name] }
+      if machines is some([left, right]) { expect (name, left) == (name, right) }
+    }
+  }
+}
+
+test "a heading that's set in a border is one machine, or is refused" {
+  (start, end) = each(("+-- ", " --+"), ("+=", "=+"), ("|- ", "-|"), ("┌─", "─┐"), ("┌─ ", " ─┐"))
+  for name in odd_names() {
+    heading = start + name + end
+
+    // Two borders that meet, as in +-a-+-b-+, are two machines.
+    dashed = heading.replace("=", "-").replace("─", "-")
+    if dashed.contains("-+-") or dashed.contains("-++-") { continue }
+
+    for wall in 2..heading.char_count() - 2 {
+      if machines_under(heading, wall) is some([left, right]) {
+        expect (heading, left) == (heading, right)
+      }
+    }
+  }
+}
+
 // Ways to change one frame of a drawing, so that it's no longer clear what belongs where.
 type Smudge = left_wall_moved_in | right_wall_moved_in | joined_to_next | text_erased
 
