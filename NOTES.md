@@ -4,7 +4,7 @@
 None.
 
 ## Rules that must always hold
-1. Losing a machine loses every disk under its heading, and no other.
+1. Losing a machine loses every disk under its heading, whatever its name, and no other.
 2. Every machine and every pair of disks is tried, exactly once.
 3. Each rebuilding step uses only blocks that survived or were restored earlier.
 4. One parity block never restores two unknowns: a group never brings back more members than the
@@ -45,6 +45,11 @@ None.
 - Labels and names are case-sensitive, but an accent is the same however it's typed.
 - Machines and files need distinct names. Disks only need to differ within their machine.
 - An empty disk is still tried. A machine with no disk, or a drawing with no block, is refused.
+- A border with no text may stop short of the next wall, as in `| A +-- |`. But if it touches text or
+  is a lone dash after text, as in `| C++-- |` and `| a +- |`, it's part of the name.
+- In a row of names, a corner is refused if the name beside it has no border of its own, and either
+  runs into a border with text (`| a+-b-+`) or could be inside a longer border (`|-- a+--|`). Spaces
+  settle it in `| a+-b +-- c --+`. A label has no `+`, so a row of blocks isn't refused for this.
 - A wall with an accent or an invisible character joined to it is refused.
 - Machines may be drawn with gaps between them, and disks may end at different heights.
 - A plan has one drawing, which a blank line or a parity, file or size line ends. A later row is

@@ -146,6 +146,9 @@ Same members, but solved apart: P, Q (for RAID 6, use one parity line)
   machine's disks, and a block's walls line up with its disk's. Use spaces, not tabs.
 - Walls are `|` or box-drawing characters. Borders are optional, and are drawn with `-`, `=` or
   box-drawing characters. Blank cells hold nothing.
+- A `+` is a corner only where it ends a border: one with no text, such as `+---+`, or one with text
+  set in it, such as `+-- attic --+`. Any other `+` is part of the name, as in `| DS920+-main |`.
+  Where it could be either, as in `+-- DS920+-main --+` or `| a+-b-+c |`, the drawing is refused.
 - Each machine and disk needs a name, with a letter, a digit or an emoji in it. A row of blank cells
   above the disks' names is refused, unless it pads a row of names and borders give both of those
   rows a box of their own.
@@ -168,6 +171,7 @@ blocks in no file".
 - The same goes for a machine that's drawn under another, unless it's set apart or has its own box.
 - A blank row that shares a box with just one row of text is padding, and a row such as `| -- |` is
   a border. If either was meant as names, the next row is read as those names.
+- The `+` in `| a+--+b |` or `+-a-+-b-+` is always a corner, so each of those has two names.
 - All blocks are the same size. Draw a larger file as more blocks.
 - A data block needn't be in a file, so a stray label, or parity whose line was forgotten, is data.
 - Labels and names are compared character by character, though an accent is the same however it's

@@ -35,7 +35,7 @@ pub fn read_plainly(text: Str) -> Reading? {
       rooms = try rooms_in(line)
       outline.add(if rooms.is_empty() { letter_for(line) } else { "T" })
       if rooms.is_empty() { continue }
-      if has_ended { return none }
+      if has_ended or (rows.size < 2 and has_doubtful_plus(line)) { return none }
       rows.push(rooms)
     } else {
       if first is not none { legend.push(line) }
@@ -82,14 +82,72 @@ fn has_second_box(outline: Str) -> Bool {
   false
 }
 
+// A letter for each character: | for a wall, * for a + that's a corner, - for a stroke and x for
+// text. A space, a colon and any other + stand for themselves.
+fn stencil_of(line: Str) -> Text {
+  plain = line.char_list().map<Text>(char => {
+    if is_one_of(char, walls) { return "|" }
+    if is_one_of(char, lines_of_borders) { return "-" }
+    if is_one_of(char, " :+") { "{char}" } else { "x" }
+  }).join("")
+
+  maybe = plain.replace("+-", "*-").replace("-+", "-*")
+  List.filled_by<Text>(plain.size, at => {
+    (left, right) = (backward(maybe[..at]), maybe[at + 1..])
+    is_corner = maybe[at] == '*' and (leads_to_border(left, right) or leads_to_border(right, left))
+    if is_corner { "*" } else { plain[at..at + 1] }
+  }).join("")
+}
+
+// Both sides are read outward from the +.
+fn leads_to_border(side: Str, other: Str) -> Bool {
+  cell = first_cell(side)
+  if not cell.starts_with("-") { return false }
+  if has_words(cell) { return cell != side and cell.ends_with("-") }
+  if cell == side or not cell.ends_with(" ") { return true }
+
+  passed_over = if cell.trim() == "-" { "-+* " } else { "-+*" }
+  other.chars.first_where(char => not is_one_of(char, passed_over)) != 'x'
+}
+
+fn has_doubtful_plus(line: Str) -> Bool {
+  for stencil in [stencil_of(line), backward(stencil_of(line))] {
+    for at, letter in stencil.bytes {
+      (name, next) = (backward(first_cell(backward(stencil[..at]))), first_cell(stencil[at + 1..]))
+      if letter != '*' or not has_words(name) or is_dashed(name) { continue }
+
+      touches = ends_in_word(name)
+      parts = name.split('+').list()
+      for count in 1..parts.size {
+        is_apart = not ends_in_word(parts[..count].join("+"))
+        if parts[count].starts_with("-") and (touches or is_apart) { return true }
+      }
+
+      if name.starts_with("-") { return true }
+      if has_words(next) and (touches or not is_dashed(next)) { return true }
+    }
+  }
+
+  false
+}
+
+fn first_cell(stencil: Str) -> Str { stencil.cut('|').0.cut('*').0 }
+
+fn has_words(cell: Str) -> Bool { cell.has('x') or cell.has('+') }
+
+fn ends_in_word(cell: Str) -> Bool { cell.replace("-", "").bytes.last() is some('x' | '+') }
+
+fn is_dashed(cell: Str) -> Bool { cell.starts_with("-") and cell.ends_with("-") }
+
+fn backward(text: Str) -> Text { text.char_list().reversed().map(char => "{char}").join("") }
+
 fn rooms_in(line: Str) -> List<Room>? {
   if line.has('\t') { return none }
 
-  chars = line.char_list()
+  stencil = stencil_of(line)
   var rooms: List<Room> = [Room { text: "", columns: [] }], column = 0
-  for at, char in chars {
-    touches_border = [at - 1, at + 1].any(beside => chars.get(beside) is some('-' | '='))
-    if is_one_of(char, walls) or (char == '+' and touches_border) {
+  for at, char in line.char_list() {
+    if stencil[at] is '|' | '*' {
       rooms.push(Room { text: "", columns: [] })
     } else {
       edit room = rooms[rooms.size - 1]

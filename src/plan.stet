@@ -6,7 +6,7 @@ import ./layout { Label, Layout }
 import ./legend { Entry, File, Legend, is_listed_as }
 import ./mistake { Mistake }
 import ./outline { Shape, Stripe, check_outline, second_drawing }
-import ./row { Row, shape_without_text, starts_row }
+import ./row { Row, starts_row }
 
 pub type Plan {
   pub readonly layout: Layout,
@@ -105,6 +105,9 @@ pub fn Plan.file_named(self, name: Str) -> File? {
   @all_files().first_where(file => file.name == normalized)
 }
 
+// Machines, and then disks.
+const rows_of_names = 2
+
 type Line = blank | comment | no_text(Shape) | row(Row) | entry(Entry)
 
 fn read_lines(input: [u8]) -> (List<Row>, List<Entry>) {
@@ -120,6 +123,7 @@ fn read_lines(input: [u8]) -> (List<Row>, List<Entry>) {
       :row(row) => {
         // A second drawing's headings would otherwise be read as blocks on the first one's disks.
         if drawing_has_ended { fail second_drawing(row.line) }
+        if rows.size < rows_of_names { row.check_corners() }
 
         stripes.push(Stripe { line: row.line, shape: :text })
         rows.push(row)
@@ -184,7 +188,7 @@ fn read_line(number: Int, bytes: [u8]) -> Line {
   if not starts_row(first) { return :entry(Entry.parse(number, text)) }
 
   row = Row.parse(number, text)
-  if row.spans.is_empty() { :no_text(shape_without_text(text)) } else { :row(row) }
+  if row.spans.is_empty() { :no_text(row.shape()) } else { :row(row) }
 }
 
 // Names end up in the report, so they mustn't be able to control a terminal. They're normalized so

@@ -187,6 +187,33 @@ test "a heading that's set in a border is one machine, or is refused" {
   }
 }
 
+const unclear_plus = "a + here could be a corner or part of a name, so draw the name as in | a+b |"
+
+test "a + that could be a corner or part of a name is refused, in either row of names" {
+  names = each(
+    "+-- DS920+-main --+",
+    "┌── main-+DS920 ──┐",
+    "+--DS920+--+",
+    "|-- a +- b --|",
+    "| a+-b-+c |",
+    "| a +-- b+--+",
+    "|1 +--+x-+y |",
+    "| a +- - +-b |",
+  )
+  expect refusal("{names}\n|1|\n|A|") == "line 1: {unclear_plus}"
+  expect refusal("|a|\n{names}\n|A|") == "line 2: {unclear_plus}"
+}
+
+test "a + in a name can stand beside a corner" {
+  plan = Plan.parse("| DS920+-main +---+ b |\n| EVO+-2 +----+   | 1 |\n| A      |")
+  expect plan.layout.disks.map(disk => disk.full_name()) == ["DS920+-main:EVO+-2", "b:1"]
+}
+
+test "a corner beside a label leaves no doubt" {
+  plan = Plan.parse("| a           |\n|1 |2  |3|4   |\n|-A+---+B+-C--+")
+  expect plan.layout.data_blocks().keys() == ["-A", "B", "-C--"]
+}
+
 // Ways to change one frame of a drawing, so that it's no longer clear what belongs where.
 type Smudge = left_wall_moved_in | right_wall_moved_in | joined_to_next | text_erased
 
@@ -243,7 +270,15 @@ test "a drawing is refused if any one frame leaves a doubt" (seed: u64) {
         if not leaves_a_doubt(sketch, row, frame, smudge) { continue }
         changed = smudged(sketch, row, at, smudge) else continue
         message = refusal(changed.write(edit rng, model)) else "accepted"
-        expect complaints_about(row).any(complaint => message.ends_with(complaint))
+        var complaints = complaints_about(row)
+
+        // An erased name may be drawn as a border, tight against a name with a +, as in +--+x-+y.
+        is_beside_plus = [at - 1, at + 1].any(beside => {
+          frames.get(beside) is some(neighbor) and neighbor.text.has('+')
+        })
+
+        if smudge is :text_erased and is_beside_plus { complaints.push(unclear_plus) }
+        expect complaints.any(complaint => message.ends_with(complaint))
       }
     }
   }

@@ -1,5 +1,8 @@
 // Cuts one line of a drawing at its walls.
 import unicode
+import ./mark {
+  Mark, has_border, has_text, has_unclear_plus, is_box_drawing, is_wall_char, marks_of,
+}
 import ./mistake { Mistake }
 import ./outline { Shape }
 
@@ -7,8 +10,12 @@ import ./outline { Shape }
 // person drawing lines up here too.
 pub data Span { left: Int, right: Int, text: Text }
 
-// Spans that are blank or only hold a border are left out.
-pub type Row { pub readonly line: Int, pub readonly spans: List<Span> }
+// Spans that are blank or only hold a border are left out. There's a mark for each screen column.
+pub type Row {
+  pub readonly line: Int,
+  pub readonly spans: List<Span>,
+  pub readonly marks: List<Mark>,
+}
   claim are_side_by_side(@spans)
   claim every span in @spans { not span.text.chars.any(is_wall_char) }
 
@@ -25,47 +32,48 @@ pub fn Row.parse(line: Int, text: Str) -> Row {
   }
 
   symbols = unicode.graphemes(text).list()
-  var spans = List<Span>(), content = "", column = 0
+  marks = marks_of(symbols)
+  var spans = List<Span>(), columns = List<Mark>(), start: Size = 0
   var last_wall: Int? = none
-  for at, symbol in symbols {
+  for at, mark in marks {
     invariant if last_wall is some(wall) {
-      wall < column and every span in spans { span.right <= wall }
+      wall < columns.size and every span in spans { span.right <= wall }
     } else {
       spans.is_empty()
     }
 
-    if is_wall(symbols, at) {
-      if not is_border(content) {
-        left = last_wall else fail outside_walls(line, content)
-        spans.push(Span { left, right: column, text: text_of_span(line, content) })
+    if mark.is_wall {
+      if has_text(marks[start..at]) {
+        content = symbols[start..at].join("")
+        left = last_wall else fail outside_walls(line, content, marks)
+        spans.push(Span { left, right: columns.size, text: text_of_span(line, content) })
       }
 
-      last_wall = column
-      content.clear()
-      column += 1
+      last_wall = columns.size
+      start = at + 1
+      columns.push(mark)
     } else {
-      content.add(symbol)
-      column += unicode.display_width(symbol)
+      columns.grow_by(unicode.display_width(symbols[at]), mark)
     }
   }
 
-  if not is_border(content) { fail outside_walls(line, content) }
-  Row { line, spans }
+  if has_text(marks[start..]) { fail outside_walls(line, symbols[start..].join(""), marks) }
+  Row { line, spans, marks: columns }
+}
+
+// A label can't have a + in it, so only a row of names needs this check.
+pub fn Row.check_corners(self) {
+  if has_unclear_plus(@marks) { fail unclear_plus(@line) }
 }
 
 // Whether a line that begins with this character belongs to a drawing.
 pub fn starts_row(first: Char) -> Bool { first is '|' | '+' | '-' | '=' or is_box_drawing(first) }
 
-// The shape of a line that has no spans.
-pub fn shape_without_text(text: Str) -> Shape {
-  pieces = unicode.split_where(text, is_upright)
-  if not pieces.any(has_stroke) { :blank_cells } else if pieces.size > 1 { :divider } else { :edge }
-}
+pub fn Row.shape(self) -> Shape {
+  if not @spans.is_empty() { return :text }
 
-// A lone dash with space beside it, as in | - |, stands for a blank.
-fn has_stroke(piece: Str) -> Bool {
-  piece.chars.any(is_horizontal)
-    and (piece.char_count() == 1 or unicode.trim(piece).char_count() > 1)
+  pieces = @marks.split_where(mark => mark is :upright)
+  if not pieces.any(has_border) { :blank_cells } else if pieces.size > 1 { :divider } else { :edge }
 }
 
 // A wall that shares a symbol with another character isn't cut at, though it still looks like one.
@@ -83,34 +91,12 @@ fn text_of_span(line: Int, content: Str) -> Text {
   text
 }
 
-fn outside_walls(line: Int, content: Str) -> Mistake {
+// In +-- a+-b --+, text is only left outside because the middle + was taken for a corner.
+fn outside_walls(line: Int, content: Str, marks: [Mark]) -> Mistake {
+  if has_unclear_plus(marks) { return unclear_plus(line) }
   Mistake(line, "'{unicode.trim(content)}' needs a | on each side")
 }
 
-// A + is a corner only where it touches a border, so that a machine can be called DS920+.
-fn is_wall(symbols: [Str], at: Size) -> Bool {
-  if symbols[at] == "+" {
-    return [at - 1, at + 1].any(beside => symbols.get(beside) is some("-" | "="))
-  }
-
-  symbols[at].chars.all(is_wall_char)
-}
-
-fn is_wall_char(char: Char) -> Bool {
-  char == '|' or (is_box_drawing(char) and not is_horizontal(char))
-}
-
-// The colon is for the rule under the first row of a Markdown table.
-fn is_border(text: Str) -> Bool {
-  text.chars.all(char => char.is_space() or char == ':' or is_horizontal(char))
-}
-
-fn is_box_drawing(char: Char) -> Bool { char is '\u{2500}'..='\u{257f}' }
-
-fn is_upright(char: Char) -> Bool {
-  char is '|' | '│' | '┃' | '║' | '┆' | '┇' | '┊' | '┋' | '╎' | '╏'
-}
-
-fn is_horizontal(char: Char) -> Bool {
-  char is '-' | '=' | '─' | '━' | '═' | '┄' | '┅' | '┈' | '┉' | '╌' | '╍'
+fn unclear_plus(line: Int) -> Mistake {
+  Mistake(line, "a + here could be a corner or part of a name, so draw the name as in | a+b |")
 }

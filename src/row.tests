@@ -12,14 +12,23 @@ test "a border has no spans" {
 }
 
 test "a border is told from blank cells" {
-  expect shape_without_text(each("+-+", "└─┘  └─┘", "-----")) == :edge
-  expect shape_without_text(each("|-|", "| --- |", "| - - |", "├─┤   │")) == :divider
-  expect shape_without_text(each("|   |", "| - |-  |", "│ : │", "||")) == :blank_cells
+  expect Row.parse(1, each("+-+", "└─┘  └─┘", "-----")).shape() == :edge
+  expect Row.parse(1, each("|-|", "| --- |", "| - - |", "├─┤   │")).shape() == :divider
+  expect Row.parse(1, each("|   |", "| - |-  |", "│ : │", "||")).shape() == :blank_cells
 }
 
-test "a + is a wall only at the corner of a border" {
+test "a + is a corner where it ends a border" {
   expect spans_of("| A +---+ B |") == "0[A]4 8[B]12"
-  expect spans_of("| DS920+ |") == "0[DS920+]9"
+  expect spans_of("|A+-+B+── ─+C|") == "0[A]2 4[B]6 11[C]13"
+  expect spans_of("| A +--B--+=C=|") == "0[A]4 4[--B--]10 10[=C=]14"
+  expect spans_of(each("| A +---", "| A +-- |", "| A +--:|", "| A +- - +--+")) == "0[A]4"
+  expect spans_of(each("--+--", "  -+-", "| -+- |", "|:--+--:|", "+- +--+", "+───+")) == ""
+}
+
+test "any other + is part of the name" {
+  name = each("DS920+", "DS920+-main", "a-+b", "a+=b", "a +-- b", "C++--", "a +-", "-+ a", "a+─b")
+  expect spans_of("| {name} |") == "0[{name}]{name.char_count() + 3}"
+  expect spans_of("+-- a |") == "line 7: '+-- a' needs a | on each side"
 }
 
 test "walls are placed by screen column" {
