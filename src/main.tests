@@ -222,3 +222,13 @@ test "a + in a name doesn't split a machine or a disk" with scenarios {
 test "a + in a name doesn't get a valid plan refused" with scenarios {
   expect_report("--summary", golden_file("plus_in_names.txt"), golden_file("plus_in_names.summary"))
 }
+
+test "a machine under another is refused, whatever is beside or around them" with scenarios {
+  (name, line) =
+    each(("stacked_beside_taller", 7), ("stacked_with_cable", 8), ("stacked_in_frame", 8))
+  message = "line {line}: this box could be another machine, and machines go side by side"
+  with_tool(() => {
+    expect run_command("", input: golden_file("{name}.txt"))
+      == CommandResult { exit_code: 1, stderr: "which-disks: {message}\n" }
+  })
+}

@@ -1,0 +1,11 @@
++-----+  +-----+
+| pi  |  | nas |
+| usb |  | sda |
+| A   |  | A   |
++-----+  | B   |
++-----+  | C   |
+| mac |  | D   |
+| ssd |  +-----+
+| B   |
++-----+
+file f = A B C D

@@ -1,0 +1,13 @@
++---------+
+| +-----+ |
+| | pi  | |
+| | usb | |
+| | A   | |
+| +-----+ |
+| +-----+ |
+| | mac | |
+| | ssd | |
+| | A   | |
+| +-----+ |
++---------+
+file f = A

@@ -1,0 +1,12 @@
++-----+
+| pi  |
+| usb |
+| A   |
++-----+
+   |
++-----+
+| mac |
+| ssd |
+| A   |
++-----+
+file f = A
