@@ -232,3 +232,7 @@ test "a machine under another is refused, whatever is beside or around them" wit
       == CommandResult { exit_code: 1, stderr: "which-disks: {message}\n" }
   })
 }
+
+test "blocks' boxes may be out of step" with scenarios {
+  expect_report("--summary", golden_file("out_of_step.txt"), golden_file("out_of_step.summary"))
+}

@@ -1,0 +1,12 @@
+| nas     |
+| a | | b |
++---+ +---+
+| A | | C |
++---+ +---+
++---+ +---+
+| B | | D |
++---+ |   |
++---+ +---+
+| E | +---+
++---+ | F |
+      +---+
