@@ -17,6 +17,7 @@ None.
 9. The report is about the plan that I wrote, with no disk, block, group member or file left out.
 10. `--first` changes only the order and numbers of the steps. None is added, dropped or repeated,
     and the verdicts and losses stay the same.
+11. A box that could be another machine is refused, whatever stands beside it.
 
 ## Other rules
 - A dead disk is replaced by an empty one, and every block that can be restored goes back where it
@@ -53,8 +54,12 @@ None.
 - A wall with an accent or an invisible character joined to it is refused.
 - Machines may be drawn with gaps between them, and disks may end at different heights.
 - A plan has one drawing, which a blank line or a parity, file or size line ends. A later row is
-  refused. So is a box of three or more rows below the first blocks, with its own top edge straight
-  under the bottom edge of another. Otherwise, every row below the disks' names is read as blocks.
+  refused.
+- A box edge is a border across a disk's column with no upright wall at either side, so `|---|` and
+  `+---|` aren't edges. It needn't have corners. With text in it, as in `+--mac--+`, it's an edge and
+  then a label. A blank cell has both of its disk's walls, and no wall or border between them.
+- "The first row of blocks" is the first with a label on any disk. Of several boxes that could be
+  machines, the one whose first label is highest is reported.
 - Parity, file and size lines go above or below the drawing, and may end with a `#` comment. Their
   blocks are separated by spaces, commas or `+`, have to be drawn, and can't be on a line twice.
 - A parity line marks one group, with one or more parity blocks. Each of those has just that group

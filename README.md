@@ -158,6 +158,10 @@ Same members, but solved apart: P, Q (for RAID 6, use one parity line)
 - `file NAME = A B` names a file. A data block that's in no file is reported as `block A`.
 - `block size = 500 GB` is optional.
 - Draw all machines side by side, with one row for each name. Every row below those is blocks.
+- Each disk's column is checked by itself, whatever is beside or around it. Below the first row of
+  blocks, two box edges across it start a new box, unless a cell of that disk, even a blank one, is
+  between them. That box lasts until the next such pair. With three or more labels it could be
+  another machine, so the drawing is refused. Otherwise its labels are blocks.
 - A line that starts with `#` is a comment.
 
 ## Limits
@@ -168,7 +172,11 @@ names or sizes then count as usable space, or blocks are taken for names, and a 
 be called safe. Put titles and sizes in comments, and check the report's disks and its line "Data
 blocks in no file".
 
-- The same goes for a machine that's drawn under another, unless it's set apart or has its own box.
+- The same goes for a machine that's drawn under another, unless a blank line sets it apart, or it
+  starts a new box with three or more labels in one disk's column. One that shares an edge with the
+  machine above, or has no blocks, or is under a drawing with none so far, is read as blocks.
+- **A second shelf of disks under the first may be read as blocks,** since a disk's name and one
+  block are only two labels. Draw all of a machine's disks in one row.
 - A blank row that shares a box with just one row of text is padding, and a row such as `| -- |` is
   a border. If either was meant as names, the next row is read as those names.
 - The `+` in `| a+--+b |` or `+-a-+-b-+` is always a corner, so each of those has two names.
@@ -236,7 +244,7 @@ Only tested:
   them), and reading a size.
 - That valid parity, file and size lines are accepted, and the wording of each mistake.
 - That a blank row of names is refused, and so is a second drawing that's set apart from the first
-  or has its own box. Limits, above, has the drawings in which these can't be seen.
+  or starts a new box. Limits, above, has the drawings in which these can't be seen.
 - Which of the valid orders is the usual one, which copy, group or parity blocks a step uses, and
   which of a block's places it writes first.
 - Reading the options, passing on the blocks of the file that `--first` names, and that the verdicts

@@ -103,7 +103,7 @@ fn piece_before(marks: [Mark], at: Size) -> [Mark] {
 pub fn has_text(piece: [Mark]) -> Bool { piece.any(mark => mark.is_text) }
 
 // Whether strokes touch the walls at both ends of the piece.
-fn is_set_in_border(piece: [Mark]) -> Bool {
+pub fn is_set_in_border(piece: [Mark]) -> Bool {
   piece.first() is some(:stroke) and piece.last() is some(:stroke)
 }
 

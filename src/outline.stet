@@ -1,55 +1,93 @@
 // Rows get their meaning from their order, and rows with no text are passed over. This module
 // refuses a drawing in which that could put one row in the place of another.
+import ./mark { Mark, has_border, is_set_in_border }
 import ./mistake { Mistake }
+import ./row { Row, Span }
 
-// What one line of a drawing looks like. A divider is a border that upright walls run through, and
-// an edge is one that has only corners, so it can close a box.
-pub type Shape = text | blank_cells | divider | edge
+// A machine's name, a disk's name and one block.
+const fewest_labels = 3
 
-pub data Stripe { line: Int, shape: Shape }
-
-// Machines, disks and one row of blocks.
-const fewest_rows = 3
-
-pub fn check_outline(stripes: [Stripe]) {
-  check_padding(stripes)
-  check_lower_boxes(stripes)
-}
-
-pub fn second_drawing(line: Int) -> Mistake {
-  Mistake(line, "draw all machines side by side, in one drawing with no blank lines")
+// `lines` has all of the drawing's rows, even those with no text.
+pub fn check_outline(lines: [Row]) {
+  check_padding(lines)
+  check_lower_boxes(lines)
 }
 
 // Blank cells above the disks' names could be names that were left out. They're only padding if the
 // borders put the machines' names in one box, and the disks' names in the next.
-fn check_padding(stripes: [Stripe]) {
-  [_, disk_names, ..] = rows_of(stripes) else return
-  blank = stripes.first_where(stripe => stripe.shape is :blank_cells) else return
+fn check_padding(lines: [Row]) {
+  [_, disk_names, ..] = rows_with_text(lines) else return
+  blank = lines.first_where(row => row.shape() is :blank_cells) else return
   if blank.line > disk_names.line { return }
 
-  boxes = stripes
-    .split_where(stripe => stripe.shape is :divider | :edge)
-    .filter(box => not box.is_empty())
-  if not boxes.first_items(2).all(box => rows_of(box).size == 1) {
+  boxes = lines.split_where(row => row.shape() is :border).filter(box => not box.is_empty())
+  if not boxes.first_items(2).all(box => rows_with_text(box).size == 1) {
     fail Mistake(blank.line, "fill in the names here, or remove this row of blank cells")
   }
 }
 
-// Two edges in a row close one box and open another. Below the first blocks, the new box may just
-// frame another block. But if it has enough rows, it could be a machine of its own.
-fn check_lower_boxes(stripes: [Stripe]) {
-  var rows = List<Stripe>()
-  var box_start: Size? = none
-  for at, stripe in stripes {
-    if rows.size >= fewest_rows and stripe.shape is :edge and stripes[at - 1].shape is :edge {
-      box_start = rows.size
-    }
+// A box below the first blocks may just frame more of them. But if it has enough labels, it could
+// be a machine of its own.
+fn check_lower_boxes(lines: [Row]) {
+  rows = rows_with_text(lines)
+  [_, disk_names, first_blocks, ..] = rows else return
+  below = lines.filter(row => row.line > first_blocks.line)
 
-    if stripe.shape is :text { rows.push(stripe) }
-    if box_start is some(start) and rows.size - start >= fewest_rows {
-      fail second_drawing(rows[start].line)
-    }
+  // If no block lines up with a disk, any that touch it are refused for that, which says more.
+  disks = disk_names.spans.filter(disk => {
+    rows[2..].any(row => row.spans.any(span => span.left == disk.left and span.right == disk.right))
+  })
+
+  if disks.filter_map(disk => find_lower_machine(below, disk)).min() is some(line) {
+    fail Mistake(line, "this box could be another machine, and machines go side by side")
   }
 }
 
-fn rows_of(stripes: [Stripe]) -> List<Stripe> { stripes.filter(stripe => stripe.shape is :text) }
+// Returns the line of the first label in the column's first new box that has enough of them.
+fn find_lower_machine(lines: [Row], disk: Span) -> Int? {
+  var is_after_edge = false, is_in_new_box = false, label_lines = List<Int>()
+  for row in lines {
+    marks = List.filled_by<Mark>(disk.right - disk.left + 1, at => {
+      row.marks.get(disk.left + at) else :space  // The line may end before the column does.
+    })
+
+    has_label = row.spans.any(span => span.left < disk.right and disk.left < span.right)
+    if is_edge(marks, has_label) {
+      if is_after_edge {
+        is_in_new_box = true
+        label_lines.clear()
+      }
+
+      is_after_edge = true
+    }
+
+    if has_label or is_blank_cell(marks) { is_after_edge = false }
+    if has_label and is_in_new_box { label_lines.push(row.line) }
+    if label_lines.size == fewest_labels { return label_lines[0] }
+  }
+
+  none
+}
+
+// The marks go from one of the column's walls to the other. A border with an upright wall at its
+// side, as in |---|, only divides a box. An edge may have text set in it, as in +--mac--+, and may
+// lack corners.
+fn is_edge(marks: [Mark], has_label: Bool) -> Bool {
+  inside = marks[1..marks.size - 1]
+  if marks[0] is :upright or marks[marks.size - 1] is :upright { return false }
+  if has_label { return is_set_in_border(inside) }
+
+  has_border(inside)
+    and [marks.first_items(2), marks.last_items(2)].all(end => end.any(mark => mark is not :space))
+}
+
+// The column has no label here.
+fn is_blank_cell(marks: [Mark]) -> Bool {
+  inside = marks[1..marks.size - 1]
+  marks[0].is_wall
+    and marks[marks.size - 1].is_wall
+    and not inside.any(mark => mark.is_wall)
+    and not has_border(inside)
+}
+
+fn rows_with_text(lines: [Row]) -> List<Row> { lines.filter(row => not row.spans.is_empty()) }

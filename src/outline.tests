@@ -87,3 +87,38 @@ test "a lower box is refused just if it has three labels, whatever is beside or 
 
   expect (drawing, blocks_in(drawing)) == (drawing, expected)
 }
+
+test "a machine that shares a wall with a taller one is refused too" {
+  drawing = """
+    | pi  | nas |
+    | usb | sda |
+    | A   | A   |
+    +-----+ B   |
+    +-----+ C   |
+    | mac | D   |
+    | ssd +-----+
+    | B   |
+    """
+  expect blocks_in(drawing) == "line 6: {another_machine}"
+}
+
+test "a lower machine is refused if its name is in its edge, isn't a label or is wider" {
+  upper = "| pi  |\n| usb |\n| A   |\n+-----+\n"
+  for top in ["+-mac-+", "┌─mac─┐"] {
+    expect blocks_in("{upper}{top}\n| ssd |\n| A   |") == "line 5: {another_machine}"
+  }
+
+  for lower in ["| a b |\n| ssd |\n| A   |", "| mac   |\n| a | b |\n| A | B |"] {
+    expect blocks_in("{upper}+-------+\n{lower}") == "line 6: {another_machine}"
+  }
+}
+
+test "the first blocks may have a box of their own, and so may a second shelf of two rows" {
+  expect blocks_in("|a|\n|1|\n| |\n+-+\n+-+\n|A|\n|B|\n|C|") == "A B C"
+  expect blocks_in("|a|\n|1|\n|A|\n+-+\n+-+\n|2|\n|B|") == "2 A B"
+}
+
+test "a disk whose wall is out of place isn't said to have a machine under it" {
+  expect blocks_in("|a  |\n|1 |\n+---+\n|A  |\n+---+\n|   |\n+---+\n|B  |\n|C  |\n|D  |")
+    == "line 4: the walls around 'A' don't line up with a named disk's"
+}

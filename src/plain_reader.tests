@@ -21,9 +21,9 @@ const lines_of_borders = "-=─═"
 // Returns none if the plan should be refused.
 pub fn read_plainly(text: Str) -> Reading? {
   var rows = List<List<Room>>(), legend = List<Text>(), has_ended = false
+  var below_first_blocks = List<Text>()
 
-  // A letter for each line of the drawing: T for text, b for blank cells, - for a border that has
-  // upright walls, and = for one that hasn't.
+  // A letter for each line of the drawing: T for text, b for blank cells and - for a border.
   var outline = ""
   for untrimmed in text.split('\n') {
     line = untrimmed.trim_end()
@@ -34,6 +34,7 @@ pub fn read_plainly(text: Str) -> Reading? {
     if first is some(char) and is_one_of(char, walls + lines_of_borders + "+") {
       rooms = try rooms_in(line)
       outline.add(if rooms.is_empty() { letter_for(line) } else { "T" })
+      if rows.size >= 3 { below_first_blocks.push(line) }
       if rooms.is_empty() { continue }
       if has_ended or (rows.size < 2 and has_doubtful_plus(line)) { return none }
       rows.push(rooms)
@@ -43,10 +44,11 @@ pub fn read_plainly(text: Str) -> Reading? {
     }
   }
 
-  if may_have_blank_names(outline) or has_second_box(outline) { return none }
+  if may_have_blank_names(outline) { return none }
 
   var reading = Reading {}
   drawn = try read_drawing(edit reading, rows)
+  if rows[1].any(disk => has_second_box(below_first_blocks, disk)) { return none }
   for line in legend {
     if not read_entry(edit reading, line) { return none }
   }
@@ -58,28 +60,49 @@ pub fn read_plainly(text: Str) -> Reading? {
 fn letter_for(line: Str) -> Text {
   for cell in words_in(line, "|│║┃") {
     is_lone_dash = cell.has(' ') and cell.replace(" ", "").char_count() == 1
-    if cell.chars.any(char => is_one_of(char, lines_of_borders)) and not is_lone_dash {
-      return if cell == line { "=" } else { "-" }
-    }
+    if cell.chars.any(char => is_one_of(char, lines_of_borders)) and not is_lone_dash { return "-" }
   }
 
   "b"
 }
 
 fn may_have_blank_names(outline: Str) -> Bool {
-  letters = outline.replace("-", "").replace("=", "")
-  boxes = words_in(outline, "-=").map(box => box.replace("b", ""))
+  letters = outline.replace("-", "")
+  boxes = words_in(outline, "-").map(box => box.replace("b", ""))
   not letters.starts_with("TT") and boxes.first_items(2) != ["T", "T"]
 }
 
-fn has_second_box(outline: Str) -> Bool {
-  var rows_above = 0
-  for box in outline.split_text("==") {
-    if rows_above >= 3 and box.count("T") >= 3 { return true }
-    rows_above += box.count("T")
+fn has_second_box(lines: [Text], disk: Room) -> Bool {
+  column = lines.map(line => letters_in_column(line, disk)).join("")
+  column.split_text("EE").list()[1..].any(box => box.count("L") >= 3)
+}
+
+// E for an edge, L for a label and b for a blank cell. Every label lines up with its disk.
+fn letters_in_column(line: Str, disk: Room) -> Text {
+  (left, right) = (disk.columns[0] - 1, disk.columns[disk.columns.size - 1] + 1)
+  var stencil = ""
+  for at, letter in stencil_of(line).chars.list() {
+    char = line.char_list()[at]
+    stencil.add((if is_one_of(char, "┼╬") { "*" } else { "{letter}" }).repeat(width_of(char)))
   }
 
-  false
+  cell = stencil.pad_end(right + 1)[left..=right]
+  inside = cell[1..cell.size - 1]
+  has_uprights = cell.starts_with("|") or cell.ends_with("|")
+  if has_words(inside) {
+    return if is_dashed(inside) and not has_uprights { "EL" } else { "L" }
+  }
+
+  if inside.has('-') and (inside == "-" or inside.trim() != "-") {
+    return if has_uprights or cell.starts_with("  ") or cell.ends_with("  ") { "" } else { "E" }
+  }
+
+  walled = cell.replace("*", "|")
+  if walled.starts_with("|") and walled.ends_with("|") and walled.count("|") == 2 {
+    "b"
+  } else {
+    ""
+  }
 }
 
 // A letter for each character: | for a wall, * for a + that's a corner, - for a stroke and x for

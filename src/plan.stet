@@ -5,7 +5,7 @@ import ./drawing { Drawing, has_clear_names, is_drawn_as }
 import ./layout { Label, Layout }
 import ./legend { Entry, File, Legend, is_listed_as }
 import ./mistake { Mistake }
-import ./outline { Shape, Stripe, check_outline, second_drawing }
+import ./outline { check_outline }
 import ./row { Row, starts_row }
 
 pub type Plan {
@@ -108,24 +108,30 @@ pub fn Plan.file_named(self, name: Str) -> File? {
 // Machines, and then disks.
 const rows_of_names = 2
 
-type Line = blank | comment | no_text(Shape) | row(Row) | entry(Entry)
+type Line = blank | comment | no_text(Row) | row(Row) | entry(Entry)
 
 fn read_lines(input: [u8]) -> (List<Row>, List<Entry>) {
   claim if succeeds { are_read_from(split_lines(input), result.0, result.1) }
 
   var rows = List<Row>(), entries = List<Entry>(), drawing_has_ended = false
-  var stripes = List<Stripe>()
+  var outline = List<Row>()
   lines = split_lines(input)
   for index, bytes in lines {
     match read_line(index + 1, bytes) {
       :comment => {}
-      :no_text(shape) => stripes.push(Stripe { line: index + 1, shape })
+      :no_text(row) => outline.push(row)
       :row(row) => {
         // A second drawing's headings would otherwise be read as blocks on the first one's disks.
-        if drawing_has_ended { fail second_drawing(row.line) }
+        if drawing_has_ended {
+          fail Mistake(
+            row.line,
+            "draw all machines side by side, in one drawing with no blank lines",
+          )
+        }
+
         if rows.size < rows_of_names { row.check_corners() }
 
-        stripes.push(Stripe { line: row.line, shape: :text })
+        outline.push(row)
         rows.push(row)
       }
       :entry(entry) => {
@@ -136,7 +142,7 @@ fn read_lines(input: [u8]) -> (List<Row>, List<Entry>) {
     }
   }
 
-  check_outline(stripes)
+  check_outline(outline)
   (rows, entries)
 }
 
@@ -188,7 +194,7 @@ fn read_line(number: Int, bytes: [u8]) -> Line {
   if not starts_row(first) { return :entry(Entry.parse(number, text)) }
 
   row = Row.parse(number, text)
-  if row.spans.is_empty() { :no_text(row.shape()) } else { :row(row) }
+  if row.spans.is_empty() { :no_text(row) } else { :row(row) }
 }
 
 // Names end up in the report, so they mustn't be able to control a terminal. They're normalized so

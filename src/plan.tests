@@ -41,6 +41,7 @@ test "a second drawing isn't taken for more blocks" {
 }
 
 const side_by_side = "draw all machines side by side, in one drawing with no blank lines"
+const another_machine = "this box could be another machine, and machines go side by side"
 
 test "a machine in a box under another isn't taken for more blocks" {
   drawing = """
@@ -56,7 +57,7 @@ test "a machine in a box under another isn't taken for more blocks" {
     | A     |
     +-------+
     """
-  expect refusal(drawing) == "line 8: {side_by_side}"
+  expect refusal(drawing) == "line 8: {another_machine}"
 }
 
 test "names and blocks can each have a box of their own" {
@@ -305,14 +306,25 @@ test "of two boxed drawings, the lower is refused as a second one, whatever is b
 
   // The same shape again is the likeliest to pass for more blocks.
   other_model = random_model(edit rng)
-  lower = each(upper, Sketch.of(edit rng, other_model))
+  is_same_shape = each(true, false)
+  lower = if is_same_shape { copy upper } else { Sketch.of(edit rng, other_model) }
   var lines = upper.boxed_lines(edit rng)
-  for _ in 0..rng.below(3) {
-    lines.push(pick(edit rng, ["# more", "+---+", "", "block size = 1 TB"]))
-  }
+  between = List.filled_by<Text>(rng.below(3), _ => {
+    pick(edit rng, ["# more", "+---+", "   |", "", "block size = 1 TB"])
+  })
 
-  lines.append(lower.boxed_lines(edit rng))
-  expect (refusal(lines.join("\n")) else "accepted").ends_with(side_by_side)
+  lines.append(between + lower.boxed_lines(edit rng))
+  message = refusal(lines.join("\n")) else "accepted"
+  if between.has("") or between.has("block size = 1 TB") {
+    expect message.ends_with(side_by_side)
+  } else if is_same_shape {
+    expect message.ends_with(another_machine)
+  } else {
+    // The lower box needn't be across any disk's column, or have three labels in one.
+    expect message.ends_with(another_machine)
+      or message.contains("don't line up with a named disk's")
+      or message.contains("isn't a block's label")
+  }
 }
 
 // Makes one slip of the kind that's made in an editor, to a character or to a whole line.

@@ -4,7 +4,6 @@ import ./mark {
   Mark, has_border, has_text, has_unclear_plus, is_box_drawing, is_wall_char, marks_of,
 }
 import ./mistake { Mistake }
-import ./outline { Shape }
 
 // The text between two walls. Walls are placed by screen column, so that what lines up for the
 // person drawing lines up here too.
@@ -69,11 +68,12 @@ pub fn Row.check_corners(self) {
 // Whether a line that begins with this character belongs to a drawing.
 pub fn starts_row(first: Char) -> Bool { first is '|' | '+' | '-' | '=' or is_box_drawing(first) }
 
+pub type Shape = text | blank_cells | border
+
 pub fn Row.shape(self) -> Shape {
   if not @spans.is_empty() { return :text }
 
-  pieces = @marks.split_where(mark => mark is :upright)
-  if not pieces.any(has_border) { :blank_cells } else if pieces.size > 1 { :divider } else { :edge }
+  if @marks.split_where(mark => mark is :upright).any(has_border) { :border } else { :blank_cells }
 }
 
 // A wall that shares a symbol with another character isn't cut at, though it still looks like one.

@@ -12,8 +12,8 @@ test "a border has no spans" {
 }
 
 test "a border is told from blank cells" {
-  expect Row.parse(1, each("+-+", "└─┘  └─┘", "-----")).shape() == :edge
-  expect Row.parse(1, each("|-|", "| --- |", "| - - |", "├─┤   │")).shape() == :divider
+  expect Row.parse(1, each("+-+", "└─┘  └─┘", "-----")).shape() == :border
+  expect Row.parse(1, each("|-|", "| --- |", "| - - |", "├─┤   │")).shape() == :border
   expect Row.parse(1, each("|   |", "| - |-  |", "│ : │", "||")).shape() == :blank_cells
 }
 

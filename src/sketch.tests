@@ -59,23 +59,24 @@ pub fn Sketch.of(edit rng: random.Rng, model: Model) -> Sketch {
 pub fn Sketch.write(self, edit rng: random.Rng, model: Model) -> Text {
   legend = legend_lines(edit rng, model)
   above = rng.below(legend.size + 1)
-  lines = legend[..above] + @drawing_lines(edit rng) + legend[above..]
+  lines = legend[..above] + @drawing_lines(edit rng, most_in_new_box: 2) + legend[above..]
   lines.join(pick(edit rng, ["\n", "\n", "\r\n", " \n"])) + pick(edit rng, ["", "\n"])
 }
 
-// Returns the drawing alone, with a border along its top and its bottom that has corners.
+// Returns the drawing alone, as one box with an edge along its top and its bottom.
 pub fn Sketch.boxed_lines(self, edit rng: random.Rng) -> List<Text> {
   border = pick(edit rng, borders.filter(style => style.corner != '|'))
   var inside = copy self
   inside.has_border[0] = false
   inside.has_border[@rows.size] = false
-  var lines = inside.drawing_lines(edit rng)
+  var lines = inside.drawing_lines(edit rng, most_in_new_box: 0)
   lines.insert(0, border_line(@rows[0], border))
-  lines.push(border_line(@rows[@rows.size - 1], border))
+  lines.push(border_line(@rows[0], border))
   lines
 }
 
-fn Sketch.drawing_lines(self, edit rng: random.Rng) -> List<Text> {
+// Blank cells are only drawn so as to start a new box if it has at most `most_in_new_box` labels.
+fn Sketch.drawing_lines(self, edit rng: random.Rng, most_in_new_box: Int) -> List<Text> {
   wall = pick(edit rng, walls)
   border = pick(edit rng, borders)
   var lines = List<Text>()
@@ -90,11 +91,12 @@ fn Sketch.drawing_lines(self, edit rng: random.Rng) -> List<Text> {
       write_inside(edit rng, edit canvas, frame)
     }
 
-    // A blank cell may be closed off with a border, beside a neighbor's block. A wholly blank row
-    // keeps its last wall, or it would be the edge of a box, and could open a second drawing.
-    is_blank = frames.all(frame => frame.text.is_empty())
-    for frame in frames[..frames.size - Int(is_blank)] {
-      if frame.text.is_empty() and rng.chance(0.3) { paint_border(edit canvas, frame, border) }
+    // A blank cell may be closed off with a border, beside a neighbor's block.
+    for frame in frames {
+      if not frame.text.is_empty() or rng.chance(0.7) { continue }
+      if border.corner == '|' or @labels_set_apart(row, frame) <= most_in_new_box {
+        paint_border(edit canvas, frame, border)
+      }
     }
 
     lines.push(canvas.join(""))
@@ -102,6 +104,17 @@ fn Sketch.drawing_lines(self, edit rng: random.Rng) -> List<Text> {
 
   if @has_border[@rows.size] { lines.push(border_line(@rows[@rows.size - 1], border)) }
   lines
+}
+
+// How many labels could be left in a new box, if this blank cell were drawn as an edge.
+fn Sketch.labels_set_apart(self, row: Int, frame: Frame) -> Int {
+  column = @rows[row + 1..].filter_map(frames => {
+    frames.first_where(each => each.left < frame.right and frame.left < each.right)
+  })
+
+  is_above_blank = column.first() is some(next) and next.text.is_empty()
+  may_meet_edge = @has_border[row] or @has_border[row + 1] or is_above_blank
+  if may_meet_edge { column.count(below => not below.text.is_empty()) } else { 0 }
 }
 
 // A canvas has the text of each column of one line.
