@@ -236,3 +236,7 @@ test "a machine under another is refused, whatever is beside or around them" wit
 test "blocks' boxes may be out of step" with scenarios {
   expect_report("--summary", golden_file("out_of_step.txt"), golden_file("out_of_step.summary"))
 }
+
+test "a name that's set in its border doesn't keep the border" with scenarios {
+  expect_report("", golden_file("names_in_borders.txt"), golden_file("names_in_borders.report"))
+}
