@@ -188,6 +188,32 @@ test "a heading that's set in a border is one machine, or is refused" {
   }
 }
 
+test "a border and the spaces beside it are no part of a name, and all the rest is" {
+  (start, end) = each(("+-- ", " --+"), ("|= ", "  =-|"), ("┌─ ", " ───┐"), ("┏━┅ ", " ╌┓"))
+  for name in odd_names() {
+    if name.replace("=", "-").contains("+-") or name.replace("=", "-").contains("-+") { continue }
+    expect machines_under(start + name + end, 3) == [name, name]
+  }
+}
+
+test "strokes that don't touch both walls are part of a name" {
+  for name in ["-old-", "=a", "─ a ─"] {
+    for heading in ["| {name} |", "|{name}  |", "|  {name}|"] {
+      expect machines_under(heading, 2) == [name, name]
+    }
+  }
+}
+
+test "names that only differ by their borders are the same" {
+  expect refusal("+-a-+==a==+\n| 1 |  2  |\n| A |") == "line 1: two machines are called 'a'"
+  expect refusal("| a        |\n| 1 +- 1 --+\n| A |") == "line 2: two disks are called 'a:1'"
+}
+
+test "a label keeps its border" {
+  plan = Plan.parse("| a   |\n| 1   |\n+--A--+\n| A   |")
+  expect plan.layout.data_blocks().keys() == ["--A--", "A"]
+}
+
 const unclear_plus = "a + here could be a corner or part of a name, so draw the name as in | a+b |"
 
 test "a + that could be a corner or part of a name is refused, in either row of names" {

@@ -29,7 +29,7 @@ pub fn Sketch.of(edit rng: random.Rng, model: Model) -> Sketch {
     for at, drive in drives {
       var needed = (drive.labels() + [drive.name]).map(text_width).max() else 0
       if at == drives.size - 1 { needed = max(needed, text_width(machine) - (edge - left)) }
-      columns.push(Frame { left: edge, right: edge + needed + 2 + rng.below(2), text: drive.name })
+      columns.push(Frame { left: edge, right: edge + needed + 2 + rng.below(5), text: drive.name })
       edge = columns[columns.size - 1].right
     }
 
@@ -91,6 +91,14 @@ fn Sketch.drawing_lines(self, edit rng: random.Rng, most_in_new_box: Int) -> Lis
       write_inside(edit rng, edit canvas, frame)
     }
 
+    // Names may be set in borders. A corner that's tight against a plain name could be part of it.
+    if row < 2 and rng.chance(0.4) {
+      style = if frames.all(fits_in_border) { border } else { Border { ..border, corner: wall } }
+      for frame in frames.filter(fits_in_border) {
+        set_in_border(edit rng, edit canvas, frame, style)
+      }
+    }
+
     // A blank cell may be closed off with a border, beside a neighbor's block.
     for frame in frames {
       if not frame.text.is_empty() or rng.chance(0.7) { continue }
@@ -129,6 +137,23 @@ fn write_inside(edit rng: random.Rng, edit canvas: List<Text>, frame: Frame) {
     if width_of(char) == 2 { canvas[column + 1] = "" }
     column += width_of(char)
   }
+}
+
+// A + that touches a stroke could be a corner, and a blank name would become a border.
+fn fits_in_border(frame: Frame) -> Bool {
+  frame.right - frame.left > text_width(frame.text) + 2
+    and not frame.text.has('+')
+    and frame.text is not "" | " " | "-" | ":"
+}
+
+fn set_in_border(edit rng: random.Rng, edit canvas: List<Text>, frame: Frame, border: Border) {
+  paint_border(edit canvas, frame, border)
+  var text = copy frame.text
+  for spaced in [" {frame.text}", "{frame.text} ", " {frame.text} "] {
+    if frame.right - frame.left > text_width(spaced) + 2 and rng.chance(0.5) { text = spaced }
+  }
+
+  write_inside(edit rng, edit canvas, Frame { left: frame.left + 1, right: frame.right - 1, text })
 }
 
 fn paint_border(edit canvas: List<Text>, frame: Frame, border: Border) {
