@@ -146,6 +146,9 @@ Same members, but solved apart: P, Q (for RAID 6, use one parity line)
   machine's disks, and a block's walls line up with its disk's. Use spaces, not tabs.
 - Walls are `|` or box-drawing characters. Borders are optional, and are drawn with `-`, `=` or
   box-drawing characters. Blank cells hold nothing.
+- A name may be set in its border. Where strokes touch the walls at both ends of a machine's or
+  disk's cell, they and the spaces beside them aren't part of the name. So `+==attic==+` and
+  `┌─ attic ───┐` are both `attic`, but `| -old- |` is `-old-`. Labels keep their strokes.
 - A `+` is a corner only where it ends a border: one with no text, such as `+---+`, or one with text
   set in it, such as `+-- attic --+`. Any other `+` is part of the name, as in `| DS920+-main |`.
   Where it could be either, as in `+-- DS920+-main --+` or `| a+-b-+c |`, the drawing is refused.

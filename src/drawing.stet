@@ -37,8 +37,8 @@ pub spec fn is_drawn_as(rows: [Row], disks: [Disk], cells: [Cell]) -> Bool {
 // This asks about every heading that a column touches, so it's false if there's any doubt.
 pub spec fn are_disks_of(headings: Row, columns: Row, disks: [Disk]) -> Bool {
   disks.size == columns.spans.size and every at, column in columns.spans {
-    disks[at].name == column.text and every heading in headings.spans {
-      if touches(heading, column) { disks[at].machine == heading.text }
+    disks[at].name == column.name and every heading in headings.spans {
+      if touches(heading, column) { disks[at].machine == heading.name }
     }
   }
 }
@@ -58,11 +58,11 @@ pub spec fn touches(one: Span, other: Span) -> Bool {
 
 // Whether each heading is a machine of its own, with a disk, and each disk has a name of its own.
 pub spec fn has_clear_names(headings: Row, disks: [Disk]) -> Bool {
-  headings.spans.all(heading => is_name(heading.text))
+  headings.spans.all(heading => is_name(heading.name))
     and disks.all(disk => is_name(disk.name))
-    and headings.spans.all_distinct(heading => heading.text)
+    and headings.spans.all_distinct(heading => heading.name)
     and (every heading in headings.spans {
-      any disk in disks { disk.machine == heading.text }
+      any disk in disks { disk.machine == heading.name }
     })
     and disks.all_distinct(disk => disk.machine + ":" + disk.name)
 }
@@ -99,8 +99,8 @@ fn read_disks(headings: Row, columns: Row) -> List<Disk> {
   // Each disk belongs to the machine whose heading spans its whole column.
   claim if succeeds {
     every at, column in columns.spans {
-      result[at].name == column.text and any heading in headings.spans {
-        heading.text == result[at].machine
+      result[at].name == column.name and any heading in headings.spans {
+        heading.name == result[at].machine
           and heading.left <= column.left
           and column.right <= heading.right
       }
@@ -110,9 +110,9 @@ fn read_disks(headings: Row, columns: Row) -> List<Disk> {
   columns.spans.map(column => {
     heading = headings.spans.first_where(span => covers(span, column)) else fail Mistake(
       columns.line,
-      "disk '{column.text}' isn't wholly under one machine's heading",
+      "disk '{column.name}' isn't wholly under one machine's heading",
     )
-    Disk { machine: heading.text, name: column.text }
+    Disk { machine: heading.name, name: column.name }
   })
 }
 
@@ -126,13 +126,13 @@ fn check_names(headings: Row, columns: Row, disks: [Disk]) {
 
   var machines = Set<Text>(), full_names = Set<Text>()
   for heading in headings.spans {
-    if not is_name(heading.text) { fail not_a_name(headings.line, heading.text) }
-    if not machines.add(heading.text) {
-      fail Mistake(headings.line, "two machines are called '{heading.text}'")
+    if not is_name(heading.name) { fail not_a_name(headings.line, heading.name) }
+    if not machines.add(heading.name) {
+      fail Mistake(headings.line, "two machines are called '{heading.name}'")
     }
 
-    if not disks.any(disk => disk.machine == heading.text) {
-      fail Mistake(headings.line, "machine '{heading.text}' has no disk under it")
+    if not disks.any(disk => disk.machine == heading.name) {
+      fail Mistake(headings.line, "machine '{heading.name}' has no disk under it")
     }
   }
 

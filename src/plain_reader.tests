@@ -13,7 +13,7 @@ pub data Reading {
 }
 
 // Some text between two walls, and the columns that it has to itself.
-data Room { text: Text, columns: List<Int> }
+data Room { text: Text, name: Text = "", columns: List<Int> }
 
 const walls = "|│║┃┼╬"
 const lines_of_borders = "-=─═"
@@ -183,7 +183,19 @@ fn rooms_in(line: Str) -> List<Room>? {
 
   // The first and the last are outside the walls.
   if not is_blank(rooms[0]) or not is_blank(rooms[rooms.size - 1]) { return none }
-  rooms.filter(room => not is_blank(room)).map(room => Room { ..room, text: room.text.trim() })
+  rooms
+    .filter(room => not is_blank(room))
+    .map(room => Room { ..room, text: room.text.trim(), name: name_in(room.text) })
+}
+
+fn name_in(text: Str) -> Text {
+  var chars = text.char_list()
+  if is_one_of(chars[0], lines_of_borders) and is_one_of(chars[chars.size - 1], lines_of_borders) {
+    while is_one_of(chars[0], lines_of_borders) { _ = chars.remove(0) }
+    while is_one_of(chars[chars.size - 1], lines_of_borders) { _ = chars.pop() }
+  }
+
+  chars.map(char => "{char}").join("").trim()
 }
 
 fn is_blank(room: Room) -> Bool {
@@ -192,16 +204,16 @@ fn is_blank(room: Room) -> Bool {
 
 // Returns the labels that are drawn.
 fn read_drawing(edit reading: Reading, rows: [List<Room>]) -> List<Text>? {
-  if rows.size < 3 or has_repeats(rows[0].map(machine => machine.text)) { return none }
+  if rows.size < 3 or has_repeats(rows[0].map(machine => machine.name)) { return none }
 
-  if not (rows[0] + rows[1]).all(room => room.text.chars.any(is_letter_or_digit)) { return none }
+  if not (rows[0] + rows[1]).all(room => room.name.chars.any(is_letter_or_digit)) { return none }
 
   var used = Set<Text>(), drawn = List<Text>()
   for disk in rows[1] {
     above = rows[0].filter(machine => disk.columns.all(column => machine.columns.has(column)))
     [machine] = above else return none
-    used.add(machine.text)
-    reading.disks.push("{machine.text}:{disk.text}")
+    used.add(machine.name)
+    reading.disks.push("{machine.name}:{disk.name}")
   }
 
   if used.size < rows[0].size or has_repeats(reading.disks) { return none }

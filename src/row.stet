@@ -1,13 +1,14 @@
 // Cuts one line of a drawing at its walls.
 import unicode
 import ./mark {
-  Mark, has_border, has_text, has_unclear_plus, is_box_drawing, is_wall_char, marks_of,
+  Mark, has_border, has_text, has_unclear_plus, is_box_drawing, is_set_in_border, is_wall_char,
+  marks_of,
 }
 import ./mistake { Mistake }
 
 // The text between two walls. Walls are placed by screen column, so that what lines up for the
-// person drawing lines up here too.
-pub data Span { left: Int, right: Int, text: Text }
+// person drawing lines up here too. `name` is the text without any border that it's set in.
+pub data Span { left: Int, right: Int, text: Text, name: Text }
 
 // Spans that are blank or only hold a border are left out. There's a mark for each screen column.
 pub type Row {
@@ -16,7 +17,9 @@ pub type Row {
   pub readonly marks: List<Mark>,
 }
   claim are_side_by_side(@spans)
-  claim every span in @spans { not span.text.chars.any(is_wall_char) }
+  claim every span in @spans {
+    not span.text.chars.any(is_wall_char) and not span.name.chars.any(is_wall_char)
+  }
 
 // Whether the spans run from left to right and don't overlap, so that no column is in two of them.
 pub spec fn are_side_by_side(spans: [Span]) -> Bool {
@@ -45,7 +48,13 @@ pub fn Row.parse(line: Int, text: Str) -> Row {
       if has_text(marks[start..at]) {
         content = symbols[start..at].join("")
         left = last_wall else fail outside_walls(line, content, marks)
-        spans.push(Span { left, right: columns.size, text: text_of_span(line, content) })
+        name = without_border(symbols[start..at], marks[start..at]).join("")
+        spans.push(Span {
+          left,
+          right: columns.size,
+          text: text_of_span(line, content),
+          name: text_of_span(line, name),
+        })
       }
 
       last_wall = columns.size
@@ -74,6 +83,14 @@ pub fn Row.shape(self) -> Shape {
   if not @spans.is_empty() { return :text }
 
   if @marks.split_where(mark => mark is :upright).any(has_border) { :border } else { :blank_cells }
+}
+
+fn without_border(symbols: [Str], marks: [Mark]) -> [Str] {
+  if not is_set_in_border(marks) { return symbols }
+
+  first = marks.find_where(mark => mark is not :stroke) else panic("a span has text")
+  last = marks.find_last_where(mark => mark is not :stroke) else panic("a span has text")
+  symbols[first..=last]
 }
 
 // A wall that shares a symbol with another character isn't cut at, though it still looks like one.
