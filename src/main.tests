@@ -240,3 +240,13 @@ test "blocks' boxes may be out of step" with scenarios {
 test "a name that's set in its border doesn't keep the border" with scenarios {
   expect_report("", golden_file("names_in_borders.txt"), golden_file("names_in_borders.report"))
 }
+
+test "a size in gigabits is refused" with scenarios {
+  with_tool(() => {
+    expect run_command("", input: "| a | b |\n| 1 | 1 |\n| A | A |\nblock size = 8 Gb\n")
+      == CommandResult {
+        exit_code: 1,
+        stderr: "which-disks: line 4: sizes are in bytes, such as GB, but 'Gb' would be bits\n",
+      }
+  })
+}
