@@ -159,7 +159,8 @@ Same members, but solved apart: P, Q (for RAID 6, use one parity line)
 - `parity P = A + B` marks a group, in which any one of P, A and B follows from the others. With
   `parity P Q = A B C`, any two do. Groups may overlap, but each is solved alone.
 - `file NAME = A B` names a file. A data block that's in no file is reported as `block A`.
-- `block size = 500 GB` is optional.
+- `block size = 500 GB` is optional. Sizes are in bytes, so a unit that starts with a capital and
+  ends with a small `b`, such as `Gb` or `Tib`, is refused as bits. `gb` and `tib` are bytes.
 - Draw all machines side by side, with one row for each name. Every row below those is blocks.
 - Each disk's column is checked by itself, whatever is beside or around it. Below the first row of
   blocks, two box edges across it start a new box, unless a cell of that disk, even a blank one, is

@@ -39,7 +39,7 @@ pub fn Entry.parse(line: Int, text: Str) -> Entry {
       :parity(Group { parities, members: read_blocks(line, value) })
     }
     ["file", _, ..] => :file(File { name: words[1..].join(" "), blocks: read_blocks(line, value) })
-    ["block", "size"] => :block_size(read_size(line, value))
+    ["block", "size"] => :block_size(BlockSize.parse(line, value))
     else => fail not_understood(line)
   }
 
@@ -51,10 +51,6 @@ fn not_understood(line: Int) -> Mistake {
     line,
     "expected a row that starts with |, 'parity P = A B', 'file NAME = A B' or 'block size = 1 TB'",
   )
-}
-
-fn read_size(line: Int, text: Str) -> BlockSize {
-  BlockSize.parse(text) else fail Mistake(line, "expected a size such as 500 GB or 1.125 TiB")
 }
 
 fn read_blocks(line: Int, text: Str) -> List<Label> {

@@ -257,6 +257,9 @@ fn read_entry(edit reading: Reading, line: Str) -> Bool {
 }
 
 fn read_size(text: Str) -> (Int, Text)? {
+  first_letter = try text.chars.first_where(char => char is 'a'..='z' | 'A'..='Z')
+  if first_letter is 'A'..='Z' and text.ends_with("b") { return none }
+
   for prefix in ["", "k", "M", "G", "T", "P", "Ki", "Mi", "Gi", "Ti", "Pi"] {
     lower = text.lower_ascii()
     number = lower.strip_suffix("{prefix}b".lower_ascii()) else continue
