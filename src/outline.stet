@@ -7,31 +7,35 @@ import ./row { Row, Span }
 // A machine's name, a disk's name and one block.
 const fewest_labels = 3
 
-// `lines` has all of the drawing's rows, even those with no text.
-pub fn check_outline(lines: [Row]) {
-  check_padding(lines)
-  check_lower_boxes(lines)
+pub fn check_outline(rows: [Row], rows_without_text: [Row]) {
+  // The rows are borrowed, since copying a large drawing's would slow down the whole report.
+  var lines = List<read Row>()
+  for row in rows { lines.push(row) }
+  for row in rows_without_text { lines.push(row) }
+  lines.sort_by_int(row => row.line)
+
+  check_padding(lines, rows)
+  check_lower_boxes(lines, rows)
 }
 
 // Blank cells above the disks' names could be names that were left out. They're only padding if the
 // borders put the machines' names in one box, and the disks' names in the next.
-fn check_padding(lines: [Row]) {
-  [_, disk_names, ..] = rows_with_text(lines) else return
+fn check_padding(lines: [read Row], rows: [Row]) {
+  [_, disk_names, ..] = rows else return
   blank = lines.first_where(row => row.shape() is :blank_cells) else return
   if blank.line > disk_names.line { return }
 
   boxes = lines.split_where(row => row.shape() is :border).filter(box => not box.is_empty())
-  if not boxes.first_items(2).all(box => rows_with_text(box).size == 1) {
+  if not boxes.first_items(2).all(box => box.count(row => row.shape() is :text) == 1) {
     fail Mistake(blank.line, "fill in the names here, or remove this row of blank cells")
   }
 }
 
 // A box below the first blocks may just frame more of them. But if it has enough labels, it could
 // be a machine of its own.
-fn check_lower_boxes(lines: [Row]) {
-  rows = rows_with_text(lines)
+fn check_lower_boxes(lines: [read Row], rows: [Row]) {
   [_, disk_names, first_blocks, ..] = rows else return
-  below = lines.filter(row => row.line > first_blocks.line)
+  below = lines[lines.partition_point(row => row.line <= first_blocks.line)..]
 
   // If no block lines up with a disk, any that touch it are refused for that, which says more.
   disks = disk_names.spans.filter(disk => {
@@ -44,7 +48,7 @@ fn check_lower_boxes(lines: [Row]) {
 }
 
 // Returns the line of the first label in the column's first new box that has enough of them.
-fn find_lower_machine(lines: [Row], disk: Span) -> Int? {
+fn find_lower_machine(lines: [read Row], disk: Span) -> Int? {
   var is_after_edge = false, is_in_new_box = false, label_lines = List<Int>()
   for row in lines {
     marks = List.filled_by<Mark>(disk.right - disk.left + 1, at => {
@@ -89,5 +93,3 @@ fn is_blank_cell(marks: [Mark]) -> Bool {
     and not inside.any(mark => mark.is_wall)
     and not has_border(inside)
 }
-
-fn rows_with_text(lines: [Row]) -> List<Row> { lines.filter(row => not row.spans.is_empty()) }

@@ -114,12 +114,12 @@ fn read_lines(input: [u8]) -> (List<Row>, List<Entry>) {
   claim if succeeds { are_read_from(split_lines(input), result.0, result.1) }
 
   var rows = List<Row>(), entries = List<Entry>(), drawing_has_ended = false
-  var outline = List<Row>()
+  var rows_without_text = List<Row>()
   lines = split_lines(input)
   for index, bytes in lines {
     match read_line(index + 1, bytes) {
       :comment => {}
-      :no_text(row) => outline.push(row)
+      :no_text(row) => rows_without_text.push(row)
       :row(row) => {
         // A second drawing's headings would otherwise be read as blocks on the first one's disks.
         if drawing_has_ended {
@@ -130,8 +130,6 @@ fn read_lines(input: [u8]) -> (List<Row>, List<Entry>) {
         }
 
         if rows.size < rows_of_names { row.check_corners() }
-
-        outline.push(row)
         rows.push(row)
       }
       :entry(entry) => {
@@ -142,7 +140,7 @@ fn read_lines(input: [u8]) -> (List<Row>, List<Entry>) {
     }
   }
 
-  check_outline(outline)
+  check_outline(rows, rows_without_text)
   (rows, entries)
 }
 

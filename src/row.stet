@@ -81,7 +81,6 @@ pub type Shape = text | blank_cells | border
 
 pub fn Row.shape(self) -> Shape {
   if not @spans.is_empty() { return :text }
-
   if @marks.split_where(mark => mark is :upright).any(has_border) { :border } else { :blank_cells }
 }
 
