@@ -1,7 +1,12 @@
 # Notes
 
 ## Open questions
-None.
+- **Should `| a+--+b |` and `+-a-+-b-+` be refused?** Each could be one name, which rule 1 would
+  keep whole. But each `+` there ends a border just as in `+-- attic --+==desk==+` or `+---+`, which
+  have to be read as corners. So they're two names, and README.md lists that as a limit.
+- **Is `+--mac--+` a box edge, below the first blocks?** It's a label, as it always was, but it's
+  also how the top of a machine is drawn. For rule 11 it counts as an edge and then a label. So it's
+  refused if it comes straight after another edge and its box has two more labels.
 
 ## Rules that must always hold
 1. Losing a machine loses every disk under its heading, whatever its name, and no other.
@@ -46,8 +51,8 @@ None.
 - Labels and names are case-sensitive, but an accent is the same however it's typed.
 - Machines and files need distinct names. Disks only need to differ within their machine.
 - An empty disk is still tried. A machine with no disk, or a drawing with no block, is refused.
-- A border with no text may stop short of the next wall, as in `| A +-- |`. But if it touches text or
-  is a lone dash after text, as in `| C++-- |` and `| a +- |`, it's part of the name.
+- A border with no text may stop short of the next wall, as in `| A +-- |`. But if it touches text
+  or is a lone dash after text, as in `| C++-- |` and `| a +- |`, it's part of the name.
 - In a row of names, a corner is refused if the name beside it has no border of its own, and either
   runs into a border with text (`| a+-b-+`) or could be inside a longer border (`|-- a+--|`). Spaces
   settle it in `| a+-b +-- c --+`. A label has no `+`, so a row of blocks isn't refused for this.
@@ -56,8 +61,8 @@ None.
 - A plan has one drawing, which a blank line or a parity, file or size line ends. A later row is
   refused.
 - A box edge is a border across a disk's column with no upright wall at either side, so `|---|` and
-  `+---|` aren't edges. It needn't have corners. With text in it, as in `+--mac--+`, it's an edge and
-  then a label. A blank cell has both of its disk's walls, and no wall or border between them.
+  `+---|` aren't edges. It needn't have corners. A blank cell has both of its disk's walls, and no
+  wall or border between them.
 - "The first row of blocks" is the first with a label on any disk. Of several boxes that could be
   machines, the one whose first label is highest is reported.
 - Parity, file and size lines go above or below the drawing, and may end with a `#` comment. Their

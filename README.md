@@ -177,8 +177,8 @@ be called safe. Put titles and sizes in comments, and check the report's disks a
 blocks in no file".
 
 - The same goes for a machine that's drawn under another, unless a blank line sets it apart, or it
-  starts a new box with three or more labels in one disk's column. One that shares an edge with the
-  machine above, or has no blocks, or is under a drawing with none so far, is read as blocks.
+  starts a new box with three or more labels in one disk's column. So it's read as blocks if it
+  shares an edge with the machine above, has no blocks, or has its names in boxes of their own.
 - **A second shelf of disks under the first may be read as blocks,** since a disk's name and one
   block are only two labels. Draw all of a machine's disks in one row.
 - A blank row that shares a box with just one row of text is padding, and a row such as `| -- |` is
@@ -244,8 +244,8 @@ restored copy of a block even though another copy survived.
 Only tested:
 
 - Cutting the text into lines, a row at its walls, and any other line into its words. That includes
-  which characters make a name or a label, the words before an `=` (a line's parity blocks among
-  them), and reading a size.
+  which `+` is a corner, leaving a border out of a name, which characters make a name or a label,
+  the words before an `=` (a line's parity blocks among them), and reading a size.
 - That valid parity, file and size lines are accepted, and the wording of each mistake.
 - That a blank row of names is refused, and so is a second drawing that's set apart from the first
   or starts a new box. Limits, above, has the drawings in which these can't be seen.
@@ -261,7 +261,8 @@ refused once a wall or a name leaves a doubt. After random typos, a plan has to 
 just as a separate, plain reader has it. Every line of its report is compared with a separate model,
 apart from padding, and the printed steps are carried out with XOR and a real Reed-Solomon code. Both
 are done with `--first` too. A script runs 48 disks of 100 blocks, and 100 groups of 20 members and
-20 parity blocks.
+20 parity blocks. Other tests try every short name of letters, pluses and strokes, and random stacks
+of boxes side by side.
 
 Checked on every run, and the plan is refused otherwise: the block size can be added up over all the
 blocks, no name has a wall inside it, and no two things that can be called lost share a name.

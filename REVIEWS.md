@@ -55,7 +55,8 @@ README.md or NOTES.md names each of the first three, so they aren't bugs, but th
    by hand, so it isn't counted as a bug.
 
 ## 2027-01-09, second review: names and ways of drawing
-**Three bugs found**, all in reading the drawing. The first gives a wrong "safe".
+**Three bugs found**, all in reading the drawing. The first gives a wrong "safe". All three have
+since been fixed.
 
 Tried, on the built program, where the review above didn't look:
 - About 4,000 machine, disk and file names with one or two punctuation marks inside, and 17 machine
