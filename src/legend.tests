@@ -1,11 +1,11 @@
+import ./reading { refusal }
+
+// This goes after the lines that are being tested, so that they're numbered from 1.
+const drawing = "\n|a|\n|1|\n|A|\n|B|\n|P|\n|Q|"
+
 fn legend_of(lines: [Str]) -> Legend {
   entries = List.filled_by(lines.size, at => Entry.parse(at + 1, lines[at]))
   Legend.of(entries, Set.of<Label>(["A", "B", "P", "Q"]))
-}
-
-fn refusal(lines: [Str]) -> Text? {
-  _ = legend_of(lines) catch mistake { return mistake.describe() }
-  none
 }
 
 test "blocks are separated by spaces, commas or plus signs" {
@@ -16,7 +16,7 @@ test "blocks are separated by spaces, commas or plus signs" {
 test "nothing else separates blocks" {
   between = Char(u8(each(0x21..0x7f)))
   if between is '+' | ',' | '#' { return }
-  expect refusal(["parity P = A{between}B"]) == "line 1: 'A{between}B' isn't on any disk"
+  expect refusal("parity P = A{between}B" + drawing) == "line 1: 'A{between}B' isn't on any disk"
 }
 
 test "a long group keeps all of its members" {
@@ -36,20 +36,20 @@ test "a line can end with a comment" {
 }
 
 test "parity can cover other parity, but not in a circle" {
-  expect refusal(["parity P = A B", "parity Q = P A"]) is none
-  expect refusal(["parity P = A Q", "parity Q = P B"])
+  expect refusal("parity P = A B\nparity Q = P A" + drawing) is none
+  expect refusal("parity P = A Q\nparity Q = P B" + drawing)
     == "line 1: parity 'Q' has to be defined above any group that covers it"
-  expect refusal(["parity P = A P"])
+  expect refusal("parity P = A P" + drawing)
     == "line 1: parity 'P' has to be defined above any group that covers it"
 }
 
 test "one parity block can't serve two groups" {
-  expect refusal(["parity P = A", "parity P = B"])
+  expect refusal("parity P = A\nparity P = B" + drawing)
     == "line 2: parity 'P' already has a group, on line 1"
 }
 
 test "every block that's named has to be drawn" {
-  expect refusal([each("parity a = A B", "parity P = a B", "file notes = A a")])
+  expect refusal(each("parity a = A B", "parity P = a B", "file notes = A a") + drawing)
     == "line 1: 'a' isn't on any disk"
 }
 
@@ -60,34 +60,35 @@ test "several parity blocks are separated as members are" {
 
 test "every rule about a parity block holds for each one on a line" {
   both = each("P Q", "Q P")
-  expect refusal(["parity {both} Z = A"]) == "line 1: 'Z' isn't on any disk"
-  expect refusal(["parity {both} Q = A"]) == "line 1: 'Q' is listed twice"
-  expect refusal(["parity {both} = A", "parity B Q = A"])
+  expect refusal("parity {both} Z = A" + drawing) == "line 1: 'Z' isn't on any disk"
+  expect refusal("parity {both} Q = A" + drawing) == "line 1: 'Q' is listed twice"
+  expect refusal("parity {both} = A\nparity B Q = A" + drawing)
     == "line 2: parity 'Q' already has a group, on line 1"
-  expect refusal(["parity {both} = A", "file x = A Q"])
+  expect refusal("parity {both} = A\nfile x = A Q" + drawing)
     == "line 2: 'Q' is parity, so it can't be part of a file"
 
   too_early = "line 1: parity 'Q' has to be defined above any group that covers it"
-  expect refusal(["parity {both} = A Q"]) == too_early
-  expect refusal(["parity B = Q", "parity {both} = A"]) == too_early
-  expect refusal(["parity {both} = A", "parity B = Q"]) is none
+  expect refusal("parity {both} = A Q" + drawing) == too_early
+  expect refusal("parity B = Q\nparity {both} = A" + drawing) == too_early
+  expect refusal("parity {both} = A\nparity B = Q" + drawing) is none
 }
 
 test "any other line is refused" {
   line = each("parity P", "parity = A", "parity + , = A", "file = A", "files x = A", "A | B |")
-  expect refusal([line]) == not_understood(1).describe()
+  expect refusal(line + drawing) == not_understood(1).describe()
 }
 
-expect refusal(["parity P = A A"]) == "line 1: 'A' is listed twice"
-expect refusal(["parity P = +"]) == "line 1: expected at least one block after the ="
-expect refusal(["file x = A", "file x = B"]) == "line 2: two files are called 'x'"
+expect refusal("parity P = A A" + drawing) == "line 1: 'A' is listed twice"
+expect refusal("parity P = +" + drawing) == "line 1: expected at least one block after the ="
+expect refusal("file x = A\nfile x = B" + drawing) == "line 2: two files are called 'x'"
 
-expect refusal(["file x = P", "parity P = A"])
+expect refusal("file x = P\nparity P = A" + drawing)
   == "line 1: 'P' is parity, so it can't be part of a file"
 
-expect refusal(["block size = big"]) == "line 1: expected a size such as 500 GB or 1.125 TiB"
+expect refusal("block size = big" + drawing)
+  == "line 1: expected a size such as 500 GB or 1.125 TiB"
 
-expect refusal(["block size = 1 TB", "block size = 2 TB"])
+expect refusal("block size = 1 TB\nblock size = 2 TB" + drawing)
   == "line 2: the block size is given twice"
 
 // Every way to write the text in capital and small letters.
@@ -103,7 +104,7 @@ test "a unit that's written as bits is refused, and every other spelling is byte
   for written in spellings(unit) {
     line = "block size = {number}{written}"
     if written[0] is 'A'..='Z' and written.ends_with("b") {
-      expect refusal([line])
+      expect refusal(line + drawing)
         == "line 1: sizes are in bytes, such as GB, but '{written}' would be bits"
     } else {
       expect legend_of([line]).block_size?.unit == unit

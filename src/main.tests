@@ -1,5 +1,6 @@
 // These tests run the real main on a simulated machine.
 import server/scenarios { CommandResult, run_command, write_file }
+import ./reading { another_machine }
 
 const home: [u8] = embed "../examples/home.txt"
 const home_report: [u8] = embed "../examples/home.report"
@@ -226,7 +227,7 @@ test "a + in a name doesn't get a valid plan refused" with scenarios {
 test "a machine under another is refused, whatever is beside or around them" with scenarios {
   (name, line) =
     each(("stacked_beside_taller", 7), ("stacked_with_cable", 8), ("stacked_in_frame", 8))
-  message = "line {line}: this box could be another machine, and machines go side by side"
+  message = "line {line}: {another_machine}"
   with_tool(() => {
     expect run_command("", input: golden_file("{name}.txt"))
       == CommandResult { exit_code: 1, stderr: "which-disks: {message}\n" }

@@ -1,7 +1,7 @@
 // Draws each disk as a stack of boxes, with no regard to the disks beside it.
 import random
 import ./model { pick }
-import ./plan { Plan }
+import ./reading { another_machine, placed, refusal }
 
 // Each piece is one line of a disk's column, and is seven characters wide.
 const edges: List<Text> = ["+-----+", "+=====+", "+--+--+", "└─────┘", "┌──┴──┐", " ----- "]
@@ -10,8 +10,9 @@ const dividers: List<Text> = ["|-----|", "│═════│"]
 const gap = "       "
 const between_boxes: List<Text> = [gap, "   |   ", " |   | ", "|      "]
 
-// `suspects` has the position in `pieces` of the first label of each lower box with three or more.
-data Stack { pieces: List<Text>, labels: List<Text> = [], suspects: List<Int> = [] }
+// `blocks` are as `placed` writes them. `suspects` has the position in `pieces` of the first label
+// of each lower box with three or more.
+data Stack { pieces: List<Text>, blocks: List<Text> = [], suspects: List<Int> = [] }
 
 fn random_stack(edit rng: random.Rng, disk: Int) -> Stack {
   var stack = Stack { pieces: ["|  m{disk} |", "|  d{disk} |"] }
@@ -48,9 +49,9 @@ fn Stack.fill_box(edit self, edit rng: random.Rng, disk: Int, count: Int) {
       ]))
     }
 
-    label = "{disk}.{@labels.size}"
+    label = "{disk}.{@blocks.size}"
     @pieces.push("|{label.pad_end(5)}|")
-    @labels.push(label)
+    @blocks.push("{label}@m{disk}:d{disk}")
   }
 }
 
@@ -65,13 +66,6 @@ fn side_by_side(stacks: [Stack], is_framed: Bool) -> Text {
   ([rim] + lines + [rim]).join("\n")
 }
 
-fn blocks_in(drawing: Str) -> Text {
-  plan = Plan.parse(drawing) catch mistake { return mistake.describe() }
-  plan.layout.cells.map(cell => cell.label).sorted().join(" ")
-}
-
-const another_machine = "this box could be another machine, and machines go side by side"
-
 test "a lower box is refused just if it has three labels, whatever is beside or around it" (
   seed: u64,
   is_framed: Bool,
@@ -79,13 +73,12 @@ test "a lower box is refused just if it has three labels, whatever is beside or 
   var rng = random.new(seed)
   stacks = List.filled_by(rng.between(1, 4), disk => random_stack(edit rng, disk))
   drawing = side_by_side(stacks, is_framed)
-  expected = if stacks.flat_map(stack => stack.suspects).min() is some(at) {
-    "line {at + 2}: {another_machine}"
+  if stacks.flat_map(stack => stack.suspects).min() is some(at) {
+    expect (drawing, refusal(drawing)) == (drawing, some("line {at + 2}: {another_machine}"))
   } else {
-    stacks.flat_map(stack => stack.labels).sorted().join(" ")
+    blocks = placed(drawing).words().map(block => "{block}")
+    expect (drawing, blocks.sorted()) == (drawing, stacks.flat_map(stack => stack.blocks).sorted())
   }
-
-  expect (drawing, blocks_in(drawing)) == (drawing, expected)
 }
 
 test "a machine that shares a wall with a taller one is refused too" {
@@ -99,26 +92,26 @@ test "a machine that shares a wall with a taller one is refused too" {
     | ssd +-----+
     | B   |
     """
-  expect blocks_in(drawing) == "line 6: {another_machine}"
+  expect refusal(drawing) == "line 6: {another_machine}"
 }
 
 test "a lower machine is refused if its name is in its edge, isn't a label or is wider" {
   upper = "| pi  |\n| usb |\n| A   |\n+-----+\n"
   for top in ["+-mac-+", "┌─mac─┐"] {
-    expect blocks_in("{upper}{top}\n| ssd |\n| A   |") == "line 5: {another_machine}"
+    expect refusal("{upper}{top}\n| ssd |\n| A   |") == "line 5: {another_machine}"
   }
 
   for lower in ["| a b |\n| ssd |\n| A   |", "| mac   |\n| a | b |\n| A | B |"] {
-    expect blocks_in("{upper}+-------+\n{lower}") == "line 6: {another_machine}"
+    expect refusal("{upper}+-------+\n{lower}") == "line 6: {another_machine}"
   }
 }
 
 test "the first blocks may have a box of their own, and so may a second shelf of two rows" {
-  expect blocks_in("|a|\n|1|\n| |\n+-+\n+-+\n|A|\n|B|\n|C|") == "A B C"
-  expect blocks_in("|a|\n|1|\n|A|\n+-+\n+-+\n|2|\n|B|") == "2 A B"
+  expect placed("|a|\n|1|\n| |\n+-+\n+-+\n|A|\n|B|\n|C|") == "A@a:1 B@a:1 C@a:1"
+  expect placed("|a|\n|1|\n|A|\n+-+\n+-+\n|2|\n|B|") == "A@a:1 2@a:1 B@a:1"
 }
 
 test "a disk whose wall is out of place isn't said to have a machine under it" {
-  expect blocks_in("|a  |\n|1 |\n+---+\n|A  |\n+---+\n|   |\n+---+\n|B  |\n|C  |\n|D  |")
+  expect refusal("|a  |\n|1 |\n+---+\n|A  |\n+---+\n|   |\n+---+\n|B  |\n|C  |\n|D  |")
     == "line 4: the walls around 'A' don't line up with a named disk's"
 }

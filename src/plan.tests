@@ -1,6 +1,7 @@
 import random
 import ./model { pick, random_model }
 import ./plain_reader { Reading, read_plainly }
+import ./reading { another_machine, placed, refusal, unclear_corner }
 import ./sketch { Frame, Sketch, random_plan }
 
 const mirror = """
@@ -17,11 +18,6 @@ const mirror = """
   parity P = A B
   """
 
-fn refusal(input: [u8]) -> Text? {
-  _ = Plan.parse(input) catch mistake { return mistake.describe() }
-  none
-}
-
 test "the legend can be on either side of the drawing, in a file from any system" {
   plan = Plan.parse(each<Text>(mirror, "\u{feff}" + mirror.replace("\n", "\r\n")))
   expect plan.layout.disks.map(disk => disk.full_name()) == ["a:1", "b:1", "b:2"]
@@ -35,13 +31,12 @@ test "an accent means the same however it was typed" {
   expect plan.layout.data_blocks().size == 1
 }
 
+const second_drawing = "draw all machines side by side, in one drawing with no blank lines"
+
 test "a second drawing isn't taken for more blocks" {
   expect refusal("| a |\n| 1 |\n| A |\n" + each("", "file x = A") + "\n| b |\n| 1 |\n| A |")
-    == "line 5: draw all machines side by side, in one drawing with no blank lines"
+    == "line 5: {second_drawing}"
 }
-
-const side_by_side = "draw all machines side by side, in one drawing with no blank lines"
-const another_machine = "this box could be another machine, and machines go side by side"
 
 test "a machine in a box under another isn't taken for more blocks" {
   drawing = """
@@ -96,8 +91,7 @@ test "blocks aren't taken for the names of disks that were left blank" {
 }
 
 test "names can be padded with blank rows inside boxes of their own" {
-  plan = Plan.parse("|   |\n| a |\n|   |\n|---|\n|   |\n| 1 |\n|   |\n|---|\n|   |\n| A |")
-  expect plan.layout.cells.map(cell => "{cell.label} on {cell.disk.full_name()}") == ["A on a:1"]
+  expect placed("|   |\n| a |\n|   |\n|---|\n|   |\n| 1 |\n|   |\n|---|\n|   |\n| A |") == "A@a:1"
 }
 
 test "with no borders, blank rows can only be below the disks' names" {
@@ -214,8 +208,6 @@ test "a label keeps its border" {
   expect plan.layout.data_blocks().keys() == ["--A--", "A"]
 }
 
-const unclear_plus = "a + here could be a corner or part of a name, so draw the name as in | a+b |"
-
 test "a + that could be a corner or part of a name is refused, in either row of names" {
   names = each(
     "+-- DS920+-main --+",
@@ -227,8 +219,8 @@ test "a + that could be a corner or part of a name is refused, in either row of 
     "|1 +--+x-+y |",
     "| a +- - +-b |",
   )
-  expect refusal("{names}\n|1|\n|A|") == "line 1: {unclear_plus}"
-  expect refusal("|a|\n{names}\n|A|") == "line 2: {unclear_plus}"
+  expect refusal("{names}\n|1|\n|A|") == "line 1: {unclear_corner}"
+  expect refusal("|a|\n{names}\n|A|") == "line 2: {unclear_corner}"
 }
 
 test "a + in a name can stand beside a corner" {
@@ -304,7 +296,7 @@ test "a drawing is refused if any one frame leaves a doubt" (seed: u64) {
           frames.get(beside) is some(neighbor) and neighbor.text.has('+')
         })
 
-        if smudge is :text_erased and is_beside_plus { complaints.push(unclear_plus) }
+        if smudge is :text_erased and is_beside_plus { complaints.push(unclear_corner) }
         expect complaints.any(complaint => message.ends_with(complaint))
       }
     }
@@ -342,7 +334,7 @@ test "of two boxed drawings, the lower is refused as a second one, whatever is b
   lines.append(between + lower.boxed_lines(edit rng))
   message = refusal(lines.join("\n")) else "accepted"
   if between.has("") or between.has("block size = 1 TB") {
-    expect message.ends_with(side_by_side)
+    expect message.ends_with(second_drawing)
   } else if is_same_shape {
     expect message.ends_with(another_machine)
   } else {

@@ -1,6 +1,8 @@
+import ./reading { refusal }
+
+// Writes each span between the columns of its walls, as in "0[A]4 4[B]8".
 fn spans_of(text: Str) -> Text {
-  row = Row.parse(7, text) catch mistake { return mistake.describe() }
-  row.spans.map(span => "{span.left}[{span.text}]{span.right}").join(" ")
+  Row.parse(1, text).spans.map(span => "{span.left}[{span.text}]{span.right}").join(" ")
 }
 
 expect spans_of("| A  |   | old pc |") == "0[A]5 9[old pc]18"
@@ -28,7 +30,7 @@ test "a + is a corner where it ends a border" {
 test "any other + is part of the name" {
   name = each("DS920+", "DS920+-main", "a-+b", "a+=b", "a +-- b", "C++--", "a +-", "-+ a", "a+─b")
   expect spans_of("| {name} |") == "0[{name}]{name.char_count() + 3}"
-  expect spans_of("+-- a |") == "line 7: '+-- a' needs a | on each side"
+  expect refusal("\n+-- a |") == "line 2: '+-- a' needs a | on each side"
 }
 
 test "walls are placed by screen column" {
@@ -36,14 +38,14 @@ test "walls are placed by screen column" {
 }
 
 test "text outside the walls is refused, and so is a tab" {
-  expect spans_of("| A | B") == "line 7: 'B' needs a | on each side"
-  expect spans_of("- A | B |") == "line 7: '- A' needs a | on each side"
-  expect spans_of("\t| A |") == "line 7: use spaces in the drawing, since a tab has no fixed width"
+  expect refusal("\n| A | B") == "line 2: 'B' needs a | on each side"
+  expect refusal("\n- A | B |") == "line 2: '- A' needs a | on each side"
+  expect refusal("\n\t| A |") == "line 2: use spaces in the drawing, since a tab has no fixed width"
 }
 
 test "a wall that has a mark joined to it isn't taken for part of a name" {
-  expect spans_of(each("| a |\u{fe0f} b |", "| a │\u{301} b |", "| a \u{600}| b |"))
-    == "line 7: a wall has an accent or an invisible character joined to it, so type it again"
+  expect refusal("\n" + each("| a |\u{fe0f} b |", "| a │\u{301} b |", "| a \u{600}| b |"))
+    == "line 2: a wall has an accent or an invisible character joined to it, so type it again"
 }
 
 test "every kind of wall is one column wide" {
