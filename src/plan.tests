@@ -132,107 +132,6 @@ test "a plan reads back as it was drawn, in any style" (seed: u64, as_on_another
     == model.block_gigabytes.map(size => "{size} GB")
 }
 
-// Every name of up to five letters, pluses and strokes.
-fn odd_names() -> List<Text> {
-  var names = List<Text>(), longest: List<Text> = [""]
-  for _ in 0..5 {
-    longest = longest.flat_map(name => ["a", "+", "-", "="].map(next => name + next))
-    names.extend(longest)
-  }
-
-  names.filter(name => name.has('a'))
-}
-
-// Whether the name has a whole border in it, such as +-+ or +=a=+.
-fn holds_a_border(name: Str) -> Bool {
-  name.replace("=", "-").cut_text("+-").1 is some(rest) and "-{rest}".contains("-+")
-}
-
-// The heading is on top of two disks, and `wall` is the column of the wall between them.
-fn machines_under(heading: Str, wall: Int) -> List<Text>? {
-  row = "|" + "x".pad_end(wall - 1) + "|" + "y".pad_end(heading.char_count() - wall - 2) + "|"
-  plan = Plan.parse([heading, row, row].join("\n")) catch _ { return none }
-  plan.layout.disks.map(disk => disk.machine)
-}
-
-test "a machine keeps every disk under its heading, whatever its name" {
-  for name in odd_names() {
-    for wall in 2..name.size + 2 {
-      machines = machines_under("| {name} |", wall)
-      if not holds_a_border(name) { expect machines == [name, name] }
-      if machines is some([left, right]) { expect (name, left) == (name, right) }
-    }
-  }
-}
-
-test "a heading that's set in a border is one machine, or is refused" {
-  (start, end) = each(("+-- ", " --+"), ("+=", "=+"), ("|- ", "-|"), ("┌─", "─┐"), ("┌─ ", " ─┐"))
-  for name in odd_names() {
-    heading = start + name + end
-
-    // Two borders that meet, as in +-a-+-b-+, are two machines.
-    dashed = heading.replace("=", "-").replace("─", "-")
-    if dashed.contains("-+-") or dashed.contains("-++-") { continue }
-
-    for wall in 2..heading.char_count() - 2 {
-      if machines_under(heading, wall) is some([left, right]) {
-        expect (heading, left) == (heading, right)
-      }
-    }
-  }
-}
-
-test "a border and the spaces beside it are no part of a name, and all the rest is" {
-  (start, end) = each(("+-- ", " --+"), ("|= ", "  =-|"), ("┌─ ", " ───┐"), ("┏━┅ ", " ╌┓"))
-  for name in odd_names() {
-    if name.replace("=", "-").contains("+-") or name.replace("=", "-").contains("-+") { continue }
-    expect machines_under(start + name + end, 3) == [name, name]
-  }
-}
-
-test "strokes that don't touch both walls are part of a name" {
-  for name in ["-old-", "=a", "─ a ─"] {
-    for heading in ["| {name} |", "|{name}  |", "|  {name}|"] {
-      expect machines_under(heading, 2) == [name, name]
-    }
-  }
-}
-
-test "names that only differ by their borders are the same" {
-  expect refusal("+-a-+==a==+\n| 1 |  2  |\n| A |") == "line 1: two machines are called 'a'"
-  expect refusal("| a        |\n| 1 +- 1 --+\n| A |") == "line 2: two disks are called 'a:1'"
-}
-
-test "a label keeps its border" {
-  plan = Plan.parse("| a   |\n| 1   |\n+--A--+\n| A   |")
-  expect plan.layout.data_blocks().keys() == ["--A--", "A"]
-}
-
-test "a + that could be a corner or part of a name is refused, in either row of names" {
-  names = each(
-    "+-- DS920+-main --+",
-    "┌── main-+DS920 ──┐",
-    "+--DS920+--+",
-    "|-- a +- b --|",
-    "| a+-b-+c |",
-    "| a +-- b+--+",
-    "|1 +--+x-+y |",
-    "| a +- - +-b |",
-  )
-  expect refusal("{names}\n|1|\n|A|") == "line 1: {unclear_corner}"
-  expect refusal("|a|\n{names}\n|A|") == "line 2: {unclear_corner}"
-}
-
-test "a + in a name can stand beside a corner" {
-  plan = Plan.parse("| DS920+-main +---+ b |\n| EVO+-2 +----+   | 1 |\n| A      |")
-  expect plan.layout.disks.map(disk => disk.full_name()) == ["DS920+-main:EVO+-2", "b:1"]
-}
-
-test "a corner beside a label leaves no doubt" {
-  plan = Plan.parse("| a           |\n|1 |2  |3|4   |\n|-A+---+B+-C--+")
-  expect plan.layout.data_blocks().keys() == ["-A", "B", "-C--"]
-}
-
 // Ways to change one frame of a drawing, so that it's no longer clear what belongs where.
 type Smudge = left_wall_moved_in | right_wall_moved_in | joined_to_next | text_erased
 

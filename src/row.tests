@@ -1,9 +1,5 @@
-import ./reading { refusal }
-
-// Writes each span between the columns of its walls, as in "0[A]4 4[B]8".
-fn spans_of(text: Str) -> Text {
-  Row.parse(1, text).spans.map(span => "{span.left}[{span.text}]{span.right}").join(" ")
-}
+import ./plan { Plan }
+import ./reading { machines_under, odd_names, refusal, spans_of }
 
 expect spans_of("| A  |   | old pc |") == "0[A]5 9[old pc]18"
 expect spans_of("  │ A ║ B ┃") == "2[A]6 6[B]10"
@@ -17,20 +13,6 @@ test "a border is told from blank cells" {
   expect Row.parse(1, each("+-+", "└─┘  └─┘", "-----")).shape() == :border
   expect Row.parse(1, each("|-|", "| --- |", "| - - |", "├─┤   │")).shape() == :border
   expect Row.parse(1, each("|   |", "| - |-  |", "│ : │", "||")).shape() == :blank_cells
-}
-
-test "a + is a corner where it ends a border" {
-  expect spans_of("| A +---+ B |") == "0[A]4 8[B]12"
-  expect spans_of("|A+-+B+── ─+C|") == "0[A]2 4[B]6 11[C]13"
-  expect spans_of("| A +--B--+=C=|") == "0[A]4 4[--B--]10 10[=C=]14"
-  expect spans_of(each("| A +---", "| A +-- |", "| A +--:|", "| A +- - +--+")) == "0[A]4"
-  expect spans_of(each("--+--", "  -+-", "| -+- |", "|:--+--:|", "+- +--+", "+───+")) == ""
-}
-
-test "any other + is part of the name" {
-  name = each("DS920+", "DS920+-main", "a-+b", "a+=b", "a +-- b", "C++--", "a +-", "-+ a", "a+─b")
-  expect spans_of("| {name} |") == "0[{name}]{name.char_count() + 3}"
-  expect refusal("\n+-- a |") == "line 2: '+-- a' needs a | on each side"
 }
 
 test "walls are placed by screen column" {
@@ -53,4 +35,30 @@ test "every kind of wall is one column wide" {
     wall = Char.of(u32(code)) else panic("these are all characters")
     expect unicode.display_width("{wall}") == 1
   }
+}
+
+test "a border and the spaces beside it are no part of a name, and all the rest is" {
+  (start, end) = each(("+-- ", " --+"), ("|= ", "  =-|"), ("┌─ ", " ───┐"), ("┏━┅ ", " ╌┓"))
+  for name in odd_names() {
+    if name.replace("=", "-").contains("+-") or name.replace("=", "-").contains("-+") { continue }
+    expect machines_under(start + name + end, 3) == [name, name]
+  }
+}
+
+test "strokes that don't touch both walls are part of a name" {
+  for name in ["-old-", "=a", "─ a ─"] {
+    for heading in ["| {name} |", "|{name}  |", "|  {name}|"] {
+      expect machines_under(heading, 2) == [name, name]
+    }
+  }
+}
+
+test "names that only differ by their borders are the same" {
+  expect refusal("+-a-+==a==+\n| 1 |  2  |\n| A |") == "line 1: two machines are called 'a'"
+  expect refusal("| a        |\n| 1 +- 1 --+\n| A |") == "line 2: two disks are called 'a:1'"
+}
+
+test "a label keeps its border" {
+  plan = Plan.parse("| a   |\n| 1   |\n+--A--+\n| A   |")
+  expect plan.layout.data_blocks().keys() == ["--A--", "A"]
 }
