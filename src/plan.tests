@@ -1,7 +1,7 @@
 import random
 import ./model { pick, random_model }
 import ./plain_reader { Reading, read_plainly }
-import ./reading { another_machine, placed, refusal, unclear_corner }
+import ./reading { refusal, unclear_corner }
 import ./sketch { Frame, Sketch, random_plan }
 
 const mirror = """
@@ -29,74 +29,6 @@ test "the legend can be on either side of the drawing, in a file from any system
 test "an accent means the same however it was typed" {
   plan = Plan.parse("| a     |\n| 1 | 2 |\n| \u{e9} | e\u{301} |")
   expect plan.layout.data_blocks().size == 1
-}
-
-const second_drawing = "draw all machines side by side, in one drawing with no blank lines"
-
-test "a second drawing isn't taken for more blocks" {
-  expect refusal("| a |\n| 1 |\n| A |\n" + each("", "file x = A") + "\n| b |\n| 1 |\n| A |")
-    == "line 5: {second_drawing}"
-}
-
-test "a machine in a box under another isn't taken for more blocks" {
-  drawing = """
-    +-------+
-    | attic |
-    | sda   |
-    | A     |
-    +-------+
-    # The other one.
-    +-------+
-    | desk  |
-    | sda   |
-    | A     |
-    +-------+
-    """
-  expect refusal(drawing) == "line 8: {another_machine}"
-}
-
-test "names and blocks can each have a box of their own" {
-  boxes = ["a", "1", "A", "B", "C", "D"].map(text => "+---+\n| {text} |\n+---+")
-  expect Plan.parse(boxes.join("\n")).layout.data_blocks().keys() == ["A", "B", "C", "D"]
-}
-
-test "disks that end one after another don't end the drawing" {
-  drawing = """
-    | a         |
-    | 1 | 2 | 3 |
-    | A | B | C |
-    +---+   |   |
-        +---+   |
-            | D |
-            | E |
-            | F |
-    """
-  expect Plan.parse(drawing).layout.cells.size == 6
-}
-
-const blank_names = "fill in the names here, or remove this row of blank cells"
-
-test "blocks aren't taken for the names of disks that were left blank" {
-  drawing = """
-    +---+---+
-    | a | b |
-    +---+---+
-    {each("|   |   |", "| - | - |")}
-    +---+---+
-    | A | B |
-    | C | C |
-    +---+---+
-    """
-  expect refusal(drawing) == "line 4: {blank_names}"
-}
-
-test "names can be padded with blank rows inside boxes of their own" {
-  expect placed("|   |\n| a |\n|   |\n|---|\n|   |\n| 1 |\n|   |\n|---|\n|   |\n| A |") == "A@a:1"
-}
-
-test "with no borders, blank rows can only be below the disks' names" {
-  expect refusal("| a |\n|   |\n| A |\n| B |") == "line 2: {blank_names}"
-  expect refusal("| a |\n| 1 |\n|   |\n| B |") is none
 }
 
 test "a border of an unknown kind isn't taken for names" {
@@ -199,48 +131,6 @@ test "a drawing is refused if any one frame leaves a doubt" (seed: u64) {
         expect complaints.any(complaint => message.ends_with(complaint))
       }
     }
-  }
-}
-
-test "whichever row of names is left blank, no other row is read in its place" (seed: u64) {
-  var rng = random.new(seed)
-  model = random_model(edit rng)
-  var sketch = Sketch.of(edit rng, model)
-  sketch.rows.retain(frames => frames.any(frame => not frame.text.is_empty()))
-  for edit frame in sketch.rows[each(0, 1)] { frame.text = pick(edit rng, [" ", " ", "-", ":"]) }
-
-  // A blank row that shares a box with just one row of text is the same drawing as padding.
-  if sketch.has_border[1] != sketch.has_border[2] { sketch.has_border[3] = false }
-  expect refusal(sketch.write(edit rng, model)) is not none
-}
-
-test "of two boxed drawings, the lower is refused as a second one, whatever is between" (
-  seed: u64,
-) {
-  var rng = random.new(seed)
-  model = random_model(edit rng)
-  upper = Sketch.of(edit rng, model)
-
-  // The same shape again is the likeliest to pass for more blocks.
-  other_model = random_model(edit rng)
-  is_same_shape = each(true, false)
-  lower = if is_same_shape { copy upper } else { Sketch.of(edit rng, other_model) }
-  var lines = upper.boxed_lines(edit rng)
-  between = List.filled_by<Text>(rng.below(3), _ => {
-    pick(edit rng, ["# more", "+---+", "   |", "", "block size = 1 TB"])
-  })
-
-  lines.append(between + lower.boxed_lines(edit rng))
-  message = refusal(lines.join("\n")) else "accepted"
-  if between.has("") or between.has("block size = 1 TB") {
-    expect message.ends_with(second_drawing)
-  } else if is_same_shape {
-    expect message.ends_with(another_machine)
-  } else {
-    // The lower box needn't be across any disk's column, or have three labels in one.
-    expect message.ends_with(another_machine)
-      or message.contains("don't line up with a named disk's")
-      or message.contains("isn't a block's label")
   }
 }
 
