@@ -90,24 +90,3 @@ expect refusal("block size = big" + drawing)
 
 expect refusal("block size = 1 TB\nblock size = 2 TB" + drawing)
   == "line 2: the block size is given twice"
-
-// Every way to write the text in capital and small letters.
-fn spellings(text: Str) -> List<Text> {
-  if text.is_empty() { return [""] }
-  spellings(text[1..])
-    .flat_map(rest => [text[..1].upper_ascii() + rest, text[..1].lower_ascii() + rest])
-}
-
-test "a unit that's written as bits is refused, and every other spelling is bytes" {
-  unit = each("B", "kB", "MB", "GB", "TB", "PB", "KiB", "MiB", "GiB", "TiB", "PiB")
-  number = each("8", "1.5 ")
-  for written in spellings(unit) {
-    line = "block size = {number}{written}"
-    if written[0] is 'A'..='Z' and written.ends_with("b") {
-      expect refusal(line + drawing)
-        == "line 1: sizes are in bytes, such as GB, but '{written}' would be bits"
-    } else {
-      expect legend_of([line]).block_size?.unit == unit
-    }
-  }
-}

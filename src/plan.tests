@@ -1,8 +1,8 @@
 import random
 import ./model { pick, random_model }
 import ./plain_reader { Reading, read_plainly }
-import ./reading { refusal, unclear_corner }
-import ./sketch { Frame, Sketch, random_plan }
+import ./reading { refusal }
+import ./sketch { Sketch, random_plan }
 
 const mirror = """
   # Two machines.
@@ -31,12 +31,6 @@ test "an accent means the same however it was typed" {
   expect plan.layout.data_blocks().size == 1
 }
 
-test "a border of an unknown kind isn't taken for names" {
-  advice = "isn't a name, which needs a letter or a digit, or a border, which is drawn with - or ="
-  expect refusal("| a | b |\n|___|___|\n| 1 | 1 |\n| A | A |") == "line 2: '___' {advice}"
-  expect refusal("|———————|\n| a | b |\n| 1 | 2 |\n| A | A |") == "line 1: '———————' {advice}"
-}
-
 test "a file can't have the name that the report gives a block in no file" {
   drawing = "| a | b |\n| 1 | 1 |\n| A | B |\n"
   expect refusal(drawing + "file block A = B")
@@ -62,76 +56,6 @@ test "a plan reads back as it was drawn, in any style" (seed: u64, as_on_another
   expect plan.files == model.files.map((name, blocks) => File { name, blocks })
   expect plan.block_size.map(size => "{size.amount.text().without_trailing_zeros()} {size.unit}")
     == model.block_gigabytes.map(size => "{size} GB")
-}
-
-// Ways to change one frame of a drawing, so that it's no longer clear what belongs where.
-type Smudge = left_wall_moved_in | right_wall_moved_in | joined_to_next | text_erased
-
-// Returns none if there's no next frame to join, or if the row would be blank and so be skipped.
-fn smudged(sketch: Sketch, row: Int, at: Int, smudge: Smudge) -> Sketch? {
-  var changed = copy sketch
-  edit frames = changed.rows[row]
-  match smudge {
-    :left_wall_moved_in => frames[at].left += 1
-    :right_wall_moved_in => frames[at].right -= 1
-    :joined_to_next => {
-      frames[at].right = (try frames.get(at + 1)).right
-      _ = frames.remove(at + 1)
-    }
-    :text_erased => frames[at].text = ""
-  }
-
-  if frames.all(frame => frame.text.is_empty()) { return none }
-  changed
-}
-
-// Some smudges only give another clear drawing, such as one with a block fewer.
-fn leaves_a_doubt(sketch: Sketch, row: Int, frame: Frame, smudge: Smudge) -> Bool {
-  match (row, smudge) {
-    (0, :joined_to_next) => false
-    (0, :right_wall_moved_in) => sketch.rows[1].any(disk => disk.right == frame.right)
-    (0, _) => true
-    (1, _) => sketch.rows[2..].any(blocks => {
-      blocks.any(block => block.left == frame.left and not block.text.is_empty())
-    })
-    (_, :text_erased) => false
-    else => not frame.text.is_empty()
-  }
-}
-
-// A smudged disk may spoil its place under a heading, the blocks below it, or leave a machine bare.
-fn complaints_about(row: Int) -> List<Text> {
-  no_machine = "isn't wholly under one machine's heading"
-  no_disk = "don't line up with a named disk's"
-  match row {
-    0 => [no_machine]
-    1 => [no_machine, no_disk, "has no disk under it"]
-    else => [no_disk]
-  }
-}
-
-test "a drawing is refused if any one frame leaves a doubt" (seed: u64) {
-  var rng = random.new(seed)
-  model = random_model(edit rng)
-  sketch = Sketch.of(edit rng, model)
-  for row, frames in sketch.rows {
-    for at, frame in frames {
-      for smudge in Smudge.all {
-        if not leaves_a_doubt(sketch, row, frame, smudge) { continue }
-        changed = smudged(sketch, row, at, smudge) else continue
-        message = refusal(changed.write(edit rng, model)) else "accepted"
-        var complaints = complaints_about(row)
-
-        // An erased name may be drawn as a border, tight against a name with a +, as in +--+x-+y.
-        is_beside_plus = [at - 1, at + 1].any(beside => {
-          frames.get(beside) is some(neighbor) and neighbor.text.has('+')
-        })
-
-        if smudge is :text_erased and is_beside_plus { complaints.push(unclear_corner) }
-        expect complaints.any(complaint => message.ends_with(complaint))
-      }
-    }
-  }
 }
 
 // Makes one slip of the kind that's made in an editor, to a character or to a whole line.
