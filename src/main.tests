@@ -5,28 +5,8 @@ import ./reading { another_machine }
 const home: [u8] = embed "../examples/home.txt"
 const home_report: [u8] = embed "../examples/home.report"
 
-const home_summary = """
-  Usable space: 5 blocks (2,500 GB)
-  Space taken:  8 blocks (4,000 GB) = 5 data + 1 extra copy + 2 parity
-
-  Losing one machine: 2 of 3 safe
-    attic  safe
-    desk   LOSES scratch
-    pi     safe
-
-  Losing two disks: 3 of 10 safe
-    attic:sda + attic:sdb  safe
-    attic:sda + desk:ssd   LOSES taxes, scratch
-    attic:sda + desk:hdd   safe
-    attic:sda + pi:usb     LOSES photos
-    attic:sdb + desk:ssd   LOSES scratch
-    attic:sdb + desk:hdd   safe
-    attic:sdb + pi:usb     LOSES photos
-    desk:ssd + desk:hdd    LOSES scratch
-    desk:ssd + pi:usb      LOSES scratch
-    desk:hdd + pi:usb      LOSES photos
-
-  """
+// The summary is the part of a report before its first section.
+const home_summary = home_report[..home_report.find_bytes("\nIf ") else panic("it has sections")]
 
 fn with_tool(scene: fn()) {
   scenarios.run(main, autostart: false, () => {
@@ -42,17 +22,19 @@ fn expect_report(arguments: Str, input: [u8], report: [u8]) {
   })
 }
 
-test "the example is summarized" with scenarios {
+fn expect_refusal(arguments: Str, input: [u8], message: Str, exit_code: u8 = 1) {
   with_tool(() => {
-    expect run_command("--summary home.txt") == CommandResult { stdout: home_summary }
+    expect run_command(arguments, input: input.utf8_lossy())
+      == CommandResult { exit_code, stderr: "which-disks: {message}\n" }
   })
 }
 
+test "the example is summarized" with scenarios {
+  expect_report("--summary home.txt", "", home_summary)
+}
+
 test "the full report goes on with a section for each failure" with scenarios {
-  with_tool(() => {
-    full = run_command("home.txt")
-    expect full.exit_code == 0 and full.stdout.bytes == home_report
-  })
+  expect_report("home.txt", "", home_report)
 }
 
 const raid6: [u8] = embed "../examples/raid6.txt"
@@ -62,7 +44,8 @@ test "RAID 6 survives the loss of any two disks" with scenarios {
   expect_report("", raid6, raid6_report)
 }
 
-// Each NAME.txt is a plan, and has its output beside it.
+// Each NAME.txt is a plan. If it's accepted, what it prints is in NAME.report, or with --summary in
+// NAME.summary. If it's refused, the message is in its test.
 const golden = embed "golden/"
 
 fn golden_file(name: Str) -> [u8] {
@@ -95,10 +78,7 @@ test "a mistake about one of several parity blocks gives its line and its label"
       "line 6: 'Q7' is parity, so it can't be part of a file",
     ),
   )
-  with_tool(() => {
-    expect run_command("", input: drawing + lines)
-      == CommandResult { exit_code: 1, stderr: "which-disks: {message}\n" }
-  })
+  expect_refusal("", drawing + lines, message)
 }
 
 test "one disk has no pairs, and can come from standard input" with scenarios {
@@ -117,21 +97,19 @@ test "one disk has no pairs, and can come from standard input" with scenarios {
       Nothing to rebuild.
 
     """
-  with_tool(() => {
-    for arguments in ["", "-"] {
-      expect run_command(arguments, input: "|a|\n|1|\n|A|") == CommandResult { stdout: expected }
-    }
-  })
+  expect_report(each("", "-"), "|a|\n|1|\n|A|", expected)
 }
 
-test "each kind of trouble has its exit code, and prints no report" with scenarios {
-  with_tool(() => {
-    expect run_command("", input: "|a|\n|1|\n|A|\nfile x = B")
-      == CommandResult { exit_code: 1, stderr: "which-disks: line 4: 'B' isn't on any disk\n" }
-    expect run_command("x")
-      == CommandResult { exit_code: 2, stderr: "which-disks: \"x\": no such file or folder\n" }
-    expect run_command("--wrong").exit_code == 2
-  })
+test "a mistake in the plan exits with 1, and prints no report" with scenarios {
+  expect_refusal("", "|a|\n|1|\n|A|\nfile x = B", "line 4: 'B' isn't on any disk")
+}
+
+test "a missing file exits with 2" with scenarios {
+  expect_refusal("x", "", "\"x\": no such file or folder", exit_code: 2)
+}
+
+test "a wrong option exits with 2" with scenarios {
+  with_tool(() => { expect run_command("--wrong").exit_code == 2 })
 }
 
 test "--first puts a file's steps ahead of the others" with scenarios {
@@ -178,21 +156,13 @@ test "--first takes an accent however it's typed, and a name with a dash after =
 test "--first refuses a name that the report wouldn't print, even in a summary" with scenarios {
   name = each("Taxes", "tax", "taxes ", "T", "block T", "block P", "")
   options = each("--first", "--summary --first")
-  with_tool(() => {
-    expect run_command("{options} '{name}'", input: golden_file("first_copy.txt"))
-      == CommandResult {
-        exit_code: 2,
-        stderr: "which-disks: the plan has no file called '{name}'\n",
-      }
-  })
+  message = "the plan has no file called '{name}'"
+  expect_refusal("{options} '{name}'", golden_file("first_copy.txt"), message, exit_code: 2)
 }
 
 test "a mistake in the plan is reported ahead of an unknown name" with scenarios {
   plan = golden_file("first_copy.txt").replace("taxes = T", "taxes = T9")
-  with_tool(() => {
-    expect run_command("--first music", input: plan)
-      == CommandResult { exit_code: 1, stderr: "which-disks: line 8: 'T9' isn't on any disk\n" }
-  })
+  expect_refusal("--first music", plan, "line 8: 'T9' isn't on any disk")
 }
 
 test "--first needs exactly one name" with scenarios {
@@ -227,11 +197,7 @@ test "a + in a name doesn't get a valid plan refused" with scenarios {
 test "a machine under another is refused, whatever is beside or around them" with scenarios {
   (name, line) =
     each(("stacked_beside_taller", 7), ("stacked_with_cable", 8), ("stacked_in_frame", 8))
-  message = "line {line}: {another_machine}"
-  with_tool(() => {
-    expect run_command("", input: golden_file("{name}.txt"))
-      == CommandResult { exit_code: 1, stderr: "which-disks: {message}\n" }
-  })
+  expect_refusal("", golden_file("{name}.txt"), "line {line}: {another_machine}")
 }
 
 test "blocks' boxes may be out of step" with scenarios {
@@ -243,11 +209,6 @@ test "a name that's set in its border doesn't keep the border" with scenarios {
 }
 
 test "a size in gigabits is refused" with scenarios {
-  with_tool(() => {
-    expect run_command("", input: "| a | b |\n| 1 | 1 |\n| A | A |\nblock size = 8 Gb\n")
-      == CommandResult {
-        exit_code: 1,
-        stderr: "which-disks: line 4: sizes are in bytes, such as GB, but 'Gb' would be bits\n",
-      }
-  })
+  plan = "| a | b |\n| 1 | 1 |\n| A | A |\nblock size = 8 Gb\n"
+  expect_refusal("", plan, "line 4: sizes are in bytes, such as GB, but 'Gb' would be bits")
 }
