@@ -1,6 +1,6 @@
 // These tests run the real main on a simulated machine.
 import server/scenarios { CommandResult, run_command, write_file }
-import ./reading { another_machine }
+import ./reading { another_machine, blank_names, unclear_corner }
 
 const home: [u8] = embed "../examples/home.txt"
 const home_report: [u8] = embed "../examples/home.report"
@@ -100,6 +100,11 @@ test "one disk has no pairs, and can come from standard input" with scenarios {
   expect_report(each("", "-"), "|a|\n|1|\n|A|", expected)
 }
 
+test "a plan may have a byte order mark, CR LF and box-drawing characters" with scenarios {
+  plan = concat(["\u{feff}", golden_file("one_disk.txt").replace("\n", "\r\n")])
+  expect_report("", plan, golden_file("one_disk.report"))
+}
+
 test "a mistake in the plan exits with 1, and prints no report" with scenarios {
   expect_refusal("", "|a|\n|1|\n|A|\nfile x = B", "line 4: 'B' isn't on any disk")
 }
@@ -135,6 +140,11 @@ const first_report: [u8] = embed "../examples/first.report"
 
 test "--first takes along a step that the file needs" with scenarios {
   expect_report("--first taxes", first, first_report)
+}
+
+test "--first takes along a recompute only where the file needs it" with scenarios {
+  name = "first_recompute"
+  expect_report("--first taxes", golden_file("{name}.txt"), golden_file("{name}.report"))
 }
 
 test "--first leaves the summary as it is" with scenarios {
@@ -194,10 +204,34 @@ test "a + in a name doesn't get a valid plan refused" with scenarios {
   expect_report("--summary", golden_file("plus_in_names.txt"), golden_file("plus_in_names.summary"))
 }
 
+test "two borders that meet at a + are two names" with scenarios {
+  expect_report("--summary", golden_file("borders_meet.txt"), golden_file("borders_meet.summary"))
+}
+
+test "an unclear + is refused at its line, counting comments" with scenarios {
+  plan = "# My NAS.\n+-- DS920+-main --+\n| bay1   | bay2   |\n| T      | T      |\n"
+  expect_refusal("", plan, "line 2: {unclear_corner}")
+}
+
+test "a blank row of disks' names is refused" with scenarios {
+  expect_refusal("", "| a | b |\n|   |   |\n| A | B |\n| C | C |\n", "line 2: {blank_names}")
+}
+
 test "a machine under another is refused, whatever is beside or around them" with scenarios {
   (name, line) =
     each(("stacked_beside_taller", 7), ("stacked_with_cable", 8), ("stacked_in_frame", 8))
   expect_refusal("", golden_file("{name}.txt"), "line {line}: {another_machine}")
+}
+
+test "a label that's set in a border is an edge and then a label" with scenarios {
+  plan = "| pi    |\n| usb   |\n| A     |\n+-------+\n+--mac--+\n| ssd   |\n| A     |\n"
+  expect_refusal("", plan, "line 5: {another_machine}")
+}
+
+test "in a table with a border under every row, | - | is a cell and | --- | isn't" with scenarios {
+  plan = golden_file("ruled_table.txt")
+  expect_report("--summary", plan, golden_file("ruled_table.summary"))
+  expect_refusal("", plan.replace("|  -  |", "| --- |"), "line 10: {another_machine}")
 }
 
 test "blocks' boxes may be out of step" with scenarios {

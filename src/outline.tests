@@ -1,10 +1,8 @@
 import random
 import ./model { pick, random_model }
 import ./plan { Plan }
-import ./reading { another_machine, placed, refusal }
+import ./reading { another_machine, blank_names, placed, refusal }
 import ./sketch { Sketch }
-
-const blank_names = "fill in the names here, or remove this row of blank cells"
 
 test "blocks aren't taken for the names of disks that were left blank" {
   drawing = """

@@ -4,6 +4,7 @@ import ./row { Row }
 
 // The messages that tests in several files expect.
 pub const another_machine = "this box could be another machine, and machines go side by side"
+pub const blank_names = "fill in the names here, or remove this row of blank cells"
 
 pub const unclear_corner =
   "a + here could be a corner or part of a name, so draw the name as in | a+b |"

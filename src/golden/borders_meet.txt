@@ -1,0 +1,4 @@
++-a-+-b-+
+| 1 | 1 |
+| A | A |
+| B |   |
