@@ -30,6 +30,12 @@ test "a + that could be a corner or part of a name is refused, in either row of 
   expect refusal("|a|\n{names}\n|A|") == "line 2: {unclear_corner}"
 }
 
+test "an invisible character doesn't make a + unclear, unless there's text outside the walls" {
+  expect refusal("|\u{200b}-a-+-b-|\n|1  |2  |\n|A  |") is none
+  expect refusal("|\u{200b}-a-+-b-| x") == "line 1: {unclear_corner}"
+  expect refusal("|-a-+-b-| x") == "line 1: 'x' needs a | on each side"
+}
+
 test "a + in a name can stand beside a corner" {
   plan = Plan.parse("| DS920+-main +---+ b |\n| EVO+-2 +----+   | 1 |\n| A      |")
   expect plan.layout.disks.map(disk => disk.full_name()) == ["DS920+-main:EVO+-2", "b:1"]

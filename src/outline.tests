@@ -1,7 +1,7 @@
 import random
 import ./model { pick, random_model }
 import ./plan { Plan }
-import ./reading { another_machine, blank_names, placed, refusal }
+import ./reading { another_machine, blank_names, placed, refusal, unclear_corner }
 import ./sketch { Sketch }
 
 test "blocks aren't taken for the names of disks that were left blank" {
@@ -44,6 +44,19 @@ const second_drawing = "draw all machines side by side, in one drawing with no b
 test "a second drawing isn't taken for more blocks" {
   expect refusal("| a |\n| 1 |\n| A |\n" + each("", "file x = A") + "\n| b |\n| 1 |\n| A |")
     == "line 5: {second_drawing}"
+}
+
+test "a row with no text doesn't start a drawing, or a second one" {
+  expect placed("+-+\n\n|a|\n|1|\n|A|\n\n+-+\n| |") == "A@a:1"
+}
+
+test "a mistake that shows on one line comes ahead of a later line's, and the rest come after" {
+  expect refusal("| a+-b-+c |\n|1|\n|A|\n|x") == "line 1: {unclear_corner}"
+  expect refusal("|a|\n\n| a+-b-+c |\n|x") == "line 3: {second_drawing}"
+
+  two_faults = "|a|\n| |\n|1|\n|A|\n+-+\n+-+\n|B|\n|C|\n|D|"
+  expect refusal(two_faults) == "line 2: {blank_names}"
+  expect refusal(two_faults + "\n|x") == "line 10: 'x' needs a | on each side"
 }
 
 test "a machine in a box under another isn't taken for more blocks" {
