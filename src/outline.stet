@@ -1,5 +1,6 @@
-// Rows get their meaning from their order, and rows with no text are passed over. This module
-// refuses a drawing in which that could put one row in the place of another.
+// Checks a drawing's form. Rows get their meaning from their order, and rows with no text are
+// passed over. This module refuses a drawing in which one row could be taken for another, or whose
+// names could be cut in the wrong place.
 import ./mark { Mark, has_border, is_set_in_border }
 import ./mistake { Mistake }
 import ./row { Row, Span }
@@ -7,25 +8,55 @@ import ./row { Row, Span }
 // A machine's name, a disk's name and one block.
 const fewest_labels = 3
 
-pub fn check_outline(rows: [Row], rows_without_text: [Row]) {
-  // The rows are borrowed, since copying a large drawing's would slow down the whole report.
-  var lines = List<read Row>()
-  for row in rows { lines.push(row) }
-  for row in rows_without_text { lines.push(row) }
-  lines.sort_by_int(row => row.line)
+// What the next row with text would be.
+type Stage = machines | disks | blocks | second_drawing
 
-  check_padding(lines, rows)
-  check_lower_boxes(lines, rows)
+// A drawing's rows so far, with or without text.
+pub type Outline { rows: List<Row>, next: Stage }
+
+pub fn Outline.new() -> Outline { Outline { rows: [], next: :machines } }
+
+// These checks don't wait for `finish`, so that their mistakes come ahead of any on a later line.
+pub fn Outline.add_row(edit self, take row: Row) {
+  if row.shape() is :text {
+    match @next {
+      :machines | :disks => row.check_corners()
+      :blocks => {}
+
+      // Its headings would otherwise be read as blocks on the first drawing's disks.
+      :second_drawing =>
+        fail Mistake(row.line, "draw all machines side by side, in one drawing with no blank lines")
+    }
+
+    @next = if @next is :machines { :disks } else { :blocks }
+  }
+
+  @rows.push(row)
+}
+
+// A blank line or an entry of the legend ends the drawing, if that has begun.
+pub fn Outline.add_break(edit self) {
+  if @next is not :machines { @next = :second_drawing }
+}
+
+// Makes the checks that need the whole drawing, and returns its rows with text.
+pub fn Outline.finish(take self) -> List<Row> {
+  var rows = take @rows
+  with_text = List.filled_by(rows.size, at => at).filter(at => rows[at].shape() is :text)
+  if with_text is [_, disks_at, ..] { check_padding(rows, disks_at) }
+  if with_text is [_, disks_at, blocks_at, ..] {
+    check_lower_boxes(rows[disks_at], rows[blocks_at..])
+  }
+
+  rows.retain(row => row.shape() is :text)
+  rows
 }
 
 // Blank cells above the disks' names could be names that were left out. They're only padding if the
 // borders put the machines' names in one box, and the disks' names in the next.
-fn check_padding(lines: [read Row], rows: [Row]) {
-  [_, disk_names, ..] = rows else return
-  blank = lines.first_where(row => row.shape() is :blank_cells) else return
-  if blank.line > disk_names.line { return }
-
-  boxes = lines.split_where(row => row.shape() is :border).filter(box => not box.is_empty())
+fn check_padding(rows: [Row], disks_at: Int) {
+  blank = rows[..disks_at].first_where(row => row.shape() is :blank_cells) else return
+  boxes = rows.split_where(row => row.shape() is :border).filter(box => not box.is_empty())
   if not boxes.first_items(2).all(box => box.count(row => row.shape() is :text) == 1) {
     fail Mistake(blank.line, "fill in the names here, or remove this row of blank cells")
   }
@@ -33,24 +64,23 @@ fn check_padding(lines: [read Row], rows: [Row]) {
 
 // A box below the first blocks may just frame more of them. But if it has enough labels, it could
 // be a machine of its own.
-fn check_lower_boxes(lines: [read Row], rows: [Row]) {
-  [_, disk_names, first_blocks, ..] = rows else return
-  below = lines[lines.partition_point(row => row.line <= first_blocks.line)..]
-
+fn check_lower_boxes(disk_names: Row, block_rows: [Row]) {
   // If no block lines up with a disk, any that touch it are refused for that, which says more.
   disks = disk_names.spans.filter(disk => {
-    rows[2..].any(row => row.spans.any(span => span.left == disk.left and span.right == disk.right))
+    block_rows.any(
+      row => row.spans.any(span => span.left == disk.left and span.right == disk.right)
+    )
   })
 
-  if disks.filter_map(disk => find_lower_machine(below, disk)).min() is some(line) {
+  if disks.filter_map(disk => find_lower_machine(block_rows[1..], disk)).min() is some(line) {
     fail Mistake(line, "this box could be another machine, and machines go side by side")
   }
 }
 
 // Returns the line of the first label in the column's first new box that has enough of them.
-fn find_lower_machine(lines: [read Row], disk: Span) -> Int? {
+fn find_lower_machine(rows: [Row], disk: Span) -> Int? {
   var is_after_edge = false, is_in_new_box = false, label_lines = List<Int>()
-  for row in lines {
+  for row in rows {
     marks = List.filled_by<Mark>(disk.right - disk.left + 1, at => {
       row.marks.get(disk.left + at) else :space  // The line may end before the column does.
     })

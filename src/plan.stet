@@ -5,7 +5,7 @@ import ./drawing { Drawing, has_clear_names, is_drawn_as }
 import ./layout { Label, Layout }
 import ./legend { Entry, File, Legend, is_listed_as }
 import ./mistake { Mistake }
-import ./outline { check_outline }
+import ./outline { Outline }
 import ./row { Row, starts_row }
 
 pub type Plan {
@@ -105,58 +105,43 @@ pub fn Plan.file_named(self, name: Str) -> File? {
   @all_files().first_where(file => file.name == normalized)
 }
 
-// Machines, and then disks.
-const rows_of_names = 2
-
-type Line = blank | comment | no_text(Row) | row(Row) | entry(Entry)
+type Line = blank | comment | row(Row) | entry(Entry)
 
 fn read_lines(input: [u8]) -> (List<Row>, List<Entry>) {
   claim if succeeds { are_read_from(split_lines(input), result.0, result.1) }
 
-  var rows = List<Row>(), entries = List<Entry>(), drawing_has_ended = false
-  var rows_without_text = List<Row>()
+  var outline = Outline.new(), entries = List<Entry>()
   lines = split_lines(input)
   for index, bytes in lines {
     match read_line(index + 1, bytes) {
       :comment => {}
-      :no_text(row) => rows_without_text.push(row)
-      :row(row) => {
-        // A second drawing's headings would otherwise be read as blocks on the first one's disks.
-        if drawing_has_ended {
-          fail Mistake(
-            row.line,
-            "draw all machines side by side, in one drawing with no blank lines",
-          )
-        }
-
-        if rows.size < rows_of_names { row.check_corners() }
-        rows.push(row)
-      }
+      :blank => outline.add_break()
+      :row(row) => outline.add_row(row)
       :entry(entry) => {
+        outline.add_break()
         entries.push(entry)
-        drawing_has_ended = not rows.is_empty()
       }
-      :blank => drawing_has_ended = not rows.is_empty()
     }
   }
 
-  check_outline(rows, rows_without_text)
-  (rows, entries)
+  (outline.finish(), entries)
 }
 
-// Whether each row and each entry in the lines is there once, in order, and nothing else is.
+// Whether each row with text and each entry in the lines is there once, in order, and nothing else
+// is.
 spec fn are_read_from(lines: [[u8]], rows: [Row], entries: [Entry]) -> Bool {
   (every index, bytes in lines {
     read_line(index + 1, bytes) returns line and match line {
-      :row(row) => rows.has(row)
+      :row(row) => row.spans.is_empty() or rows.has(row)
       :entry(entry) => entries.has(entry)
-      :blank | :comment | :no_text(_) => true
+      :blank | :comment => true
     }
   })
     and (every at, row in rows {
       1 <= row.line <= lines.size
         and read_line(row.line, lines[row.line - 1]) returns :row(found)
         and found == row
+        and not row.spans.is_empty()
         and (at == 0 or rows[at - 1].line < row.line)
     })
     and (every at, entry in entries {
@@ -175,12 +160,11 @@ fn read_line(number: Int, bytes: [u8]) -> Line {
   claim if succeeds and result is :row(row) { row.line == number }
   claim if succeeds and result is :entry(entry) { entry.line == number }
 
-  // Only a blank line, a comment or a row with nothing in it is passed over.
+  // Only a blank line or a comment is passed over.
   claim if succeeds {
     decode_line(number, bytes) returns decoded and match result {
       :blank => unicode.trim(decoded).chars.first() is none
       :comment => unicode.trim(decoded).chars.first() == '#'
-      :no_text(_) => Row.parse(number, decoded) returns parsed and parsed.spans.is_empty()
       :row(row) => Row.parse(number, decoded) returns parsed and parsed == row
       :entry(entry) => Entry.parse(number, decoded) returns parsed and parsed == entry
     }
@@ -189,10 +173,7 @@ fn read_line(number: Int, bytes: [u8]) -> Line {
   text = decode_line(number, bytes)
   first = unicode.trim(text).chars.first() else return :blank
   if first == '#' { return :comment }
-  if not starts_row(first) { return :entry(Entry.parse(number, text)) }
-
-  row = Row.parse(number, text)
-  if row.spans.is_empty() { :no_text(row) } else { :row(row) }
+  if starts_row(first) { :row(Row.parse(number, text)) } else { :entry(Entry.parse(number, text)) }
 }
 
 // Names end up in the report, so they mustn't be able to control a terminal. They're normalized so
