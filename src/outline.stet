@@ -77,30 +77,46 @@ fn check_lower_boxes(disk_names: Row, block_rows: [Row]) {
   }
 }
 
+// What a disk's column may have in a row. A label comes with its line.
+type Feature = edge | blank_cell | label(Int)
+
 // Returns the line of the first label in the column's first new box that has enough of them.
 fn find_lower_machine(rows: [Row], disk: Span) -> Int? {
-  var is_after_edge = false, is_in_new_box = false, label_lines = List<Int>()
+  column = features_of(rows, disk)
+  for box in new_boxes(column) {
+    lines = box.filter_map(feature => if feature is :label(line) { some(line) } else { none })
+    if lines.size >= fewest_labels { return lines[0] }
+  }
+
+  none
+}
+
+// Two edges with no cell between them start a new box, which lasts until the next such pair.
+fn new_boxes(column: [Feature]) -> List<[Feature]> {
+  starts =
+    List.filled_by(column.size, at => at).filter(at => column[at..].starts_with([:edge, :edge]))
+  List.filled_by(starts.size, at => column[starts[at]..starts.get(at + 1) else column.size])
+}
+
+// Goes down the disk's column. A label that's set in a border, as in +--mac--+, is an edge and then
+// a label.
+fn features_of(rows: [Row], disk: Span) -> List<Feature> {
+  var column = List<Feature>()
   for row in rows {
     marks = List.filled_by<Mark>(disk.right - disk.left + 1, at => {
       row.marks.get(disk.left + at) else :space  // The line may end before the column does.
     })
 
-    has_label = row.spans.any(span => span.left < disk.right and disk.left < span.right)
-    if is_edge(marks, has_label) {
-      if is_after_edge {
-        is_in_new_box = true
-        label_lines.clear()
-      }
-
-      is_after_edge = true
+    has_label = row.has_text_between(disk.left, disk.right)
+    if is_edge(marks, has_label) { column.push(:edge) }
+    if has_label {
+      column.push(:label(row.line))
+    } else if is_blank_cell(marks) {
+      column.push(:blank_cell)
     }
-
-    if has_label or is_blank_cell(marks) { is_after_edge = false }
-    if has_label and is_in_new_box { label_lines.push(row.line) }
-    if label_lines.size == fewest_labels { return label_lines[0] }
   }
 
-  none
+  column
 }
 
 // The marks go from one of the column's walls to the other. A border with an upright wall at its

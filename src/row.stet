@@ -69,6 +69,11 @@ pub fn Row.parse(line: Int, text: Str) -> Row {
   Row { line, spans, marks: columns }
 }
 
+// Whether any span reaches in between walls at these screen columns.
+pub fn Row.has_text_between(self, left: Int, right: Int) -> Bool {
+  @spans.get(@spans.partition_point(span => span.right <= left)) is some(next) and next.left < right
+}
+
 // A label can't have a + in it, so only a row of names needs this check.
 pub fn Row.check_corners(self) {
   if has_unclear_plus(@marks) { fail unclear_plus(@line) }

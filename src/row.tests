@@ -15,6 +15,16 @@ test "a border is told from blank cells" {
   expect Row.parse(1, each("|   |", "| - |-  |", "│ : │", "||")).shape() == :blank_cells
 }
 
+test "a row has text between two columns just if a span reaches in between them" {
+  row = Row.parse(1, " |A| |BB|C|")
+  for left in 0..12 {
+    for right in left + 1..13 {
+      expect row.has_text_between(left, right)
+        == row.spans.any(span => span.left < right and left < span.right)
+    }
+  }
+}
+
 test "walls are placed by screen column" {
   expect spans_of("| 書斎 | e\u{301} |") == "0[書斎]7 7[e\u{301}]11"
 }
