@@ -16,20 +16,31 @@ pub table Mark | is_wall: Bool | is_text: Bool {
 // Returns one mark for each symbol. A + is a corner only where it ends a border, so that a machine
 // can be called DS920+-main.
 pub fn marks_of(symbols: [Str]) -> List<Mark> {
-  plain = symbols.map(mark_of)
+  var marks = symbols.map(mark_of)
+  for at in corners_where(with_possible_corners(marks), starts_border) { marks[at] = :plus_corner }
+  marks
+}
 
-  // Any + that touches a stroke might be a corner, and so might end another's border.
-  draft = List.filled_by<Mark>(plain.size, at => {
-    touches_stroke = plain.get(at - 1) is some(:stroke) or plain.get(at + 1) is some(:stroke)
-    if plain[at] is :plus and touches_stroke { :plus_corner } else { plain[at] }
+// Takes any + that touches a stroke for a corner, since it might end another's border.
+fn with_possible_corners(marks: [Mark]) -> List<Mark> {
+  List.filled_by<Mark>(marks.size, at => {
+    touches_stroke = marks.get(at - 1) is some(:stroke) or marks.get(at + 1) is some(:stroke)
+    if marks[at] is :plus and touches_stroke { :plus_corner } else { marks[at] }
   })
+}
 
-  mirrored = draft.reversed()
-  List.filled_by<Mark>(draft.size, at => {
-    is_corner = draft[at] is :plus_corner
-      and (starts_border(draft, at) or starts_border(mirrored, draft.size - 1 - at))
-    if is_corner { :plus_corner } else { plain[at] }
-  })
+// Returns the position of each + corner that meets the rule. A rule is written for one direction,
+// and is tried with the line read both ways.
+fn corners_where(marks: [Mark], rule: fn([Mark], Size) -> Bool) -> List<Size> {
+  right_to_left = marks.reversed()
+  var corners = List<Size>()
+  for at, mark in marks {
+    if mark is :plus_corner and (rule(marks, at) or rule(right_to_left, marks.size - 1 - at)) {
+      corners.push(at)
+    }
+  }
+
+  corners
 }
 
 // Whether a border runs to the right from this +.
@@ -42,7 +53,7 @@ fn starts_border(marks: [Mark], at: Size) -> Bool {
   if ends_line or piece.last() is not some(:space) { return true }
 
   // Strokes that stop short of the next wall may be the end of a name, as in | C++-- | or | a +- |.
-  is_lone_dash = not has_border(piece)
+  is_lone_dash = not is_bare_border(piece)
   before = marks[..at].last_where(mark => {
     not (mark is :stroke | :plus | :plus_corner or (is_lone_dash and mark is :space))
   })
@@ -52,18 +63,11 @@ fn starts_border(marks: [Mark], at: Size) -> Bool {
 
 // Whether, if this line has names, some + in it could be either a corner or part of a name.
 pub fn has_unclear_plus(marks: [Mark]) -> Bool {
-  mirrored = marks.reversed()
-  for at in 0..marks.size {
-    if may_extend_name(marks, at) or may_extend_name(mirrored, at) { return true }
-  }
-
-  false
+  not corners_where(marks, may_extend_name).is_empty()
 }
 
-// Whether this is a corner that could also be part of the name on its left.
+// Whether this corner could also be part of the name on its left.
 fn may_extend_name(marks: [Mark], at: Size) -> Bool {
-  if marks[at] is not :plus_corner { return false }
-
   name = piece_before(marks, at)
   next = piece_after(marks, at)
   if not has_text(name) or is_set_in_border(name) { return false }
@@ -107,9 +111,12 @@ pub fn is_set_in_border(piece: [Mark]) -> Bool {
   piece.first() is some(:stroke) and piece.last() is some(:stroke)
 }
 
-// The piece has no text. A lone dash with space beside it, as in | - |, stands for a blank.
-pub fn has_border(piece: [Mark]) -> Bool {
-  piece.has(:stroke) and (piece.size == 1 or piece.count(mark => mark is not :space) > 1)
+// Whether the piece is a border with no text in it. A lone dash with space beside it, as in | - |,
+// stands for a blank.
+pub fn is_bare_border(piece: [Mark]) -> Bool {
+  piece.has(:stroke)
+    and not has_text(piece)
+    and (piece.size == 1 or piece.count(mark => mark is not :space) > 1)
 }
 
 fn mark_of(symbol: Str) -> Mark {
@@ -121,11 +128,16 @@ fn mark_of(symbol: Str) -> Mark {
   if symbol.chars.all(is_wall_char) { :box_corner } else { :text }
 }
 
+// Whether a line that begins with this character belongs to a drawing.
+pub fn starts_row(first: Char) -> Bool {
+  first == '+' or is_wall_char(first) or is_horizontal(first)
+}
+
 pub fn is_wall_char(char: Char) -> Bool {
   char == '|' or (is_box_drawing(char) and not is_horizontal(char))
 }
 
-pub fn is_box_drawing(char: Char) -> Bool { char is '\u{2500}'..='\u{257f}' }
+fn is_box_drawing(char: Char) -> Bool { char is '\u{2500}'..='\u{257f}' }
 
 fn is_upright(char: Char) -> Bool {
   char is '|' | '│' | '┃' | '║' | '┆' | '┇' | '┊' | '┋' | '╎' | '╏'

@@ -77,3 +77,15 @@ test "a heading that's set in a border is one machine, or is refused" {
     }
   }
 }
+
+test "a row starts with |, +, - or =, or with any box-drawing character" {
+  for code in 0..0x3000 {
+    char = Char.of(u32(code)) else panic("these are all characters")
+    expect starts_row(char) == (char is '|' | '+' | '-' | '=' | '\u{2500}'..='\u{257f}')
+  }
+}
+
+test "a bare border has strokes and no text" {
+  expect is_bare_border([:stroke, :stroke])
+  expect not is_bare_border([:stroke, each(:text, :plus), :stroke])
+}

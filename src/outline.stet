@@ -1,7 +1,7 @@
 // Checks a drawing's form. Rows get their meaning from their order, and rows with no text are
 // passed over. This module refuses a drawing in which one row could be taken for another, or whose
 // names could be cut in the wrong place.
-import ./mark { Mark, has_border, is_set_in_border }
+import ./mark { Mark, is_bare_border, is_set_in_border }
 import ./mistake { Mistake }
 import ./row { Row, Span }
 
@@ -127,15 +127,15 @@ fn is_edge(marks: [Mark], has_label: Bool) -> Bool {
   if marks[0] is :upright or marks[marks.size - 1] is :upright { return false }
   if has_label { return is_set_in_border(inside) }
 
-  has_border(inside)
+  is_bare_border(inside)
     and [marks.first_items(2), marks.last_items(2)].all(end => end.any(mark => mark is not :space))
 }
 
-// The column has no label here.
+// Whether there are walls at both sides, and no wall, text or border between them.
 fn is_blank_cell(marks: [Mark]) -> Bool {
   inside = marks[1..marks.size - 1]
   marks[0].is_wall
     and marks[marks.size - 1].is_wall
-    and not inside.any(mark => mark.is_wall)
-    and not has_border(inside)
+    and not inside.any(mark => mark.is_wall or mark.is_text)
+    and not is_bare_border(inside)
 }

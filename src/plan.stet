@@ -4,9 +4,10 @@ import ./block_size { BlockSize }
 import ./drawing { Drawing, has_clear_names, is_drawn_as }
 import ./layout { Label, Layout }
 import ./legend { Entry, File, Legend, is_listed_as }
+import ./mark { starts_row }
 import ./mistake { Mistake }
 import ./outline { Outline }
-import ./row { Row, starts_row }
+import ./row { Row }
 
 pub type Plan {
   pub readonly layout: Layout,

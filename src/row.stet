@@ -1,8 +1,7 @@
 // Cuts one line of a drawing at its walls.
 import unicode
 import ./mark {
-  Mark, has_border, has_text, has_unclear_plus, is_box_drawing, is_set_in_border, is_wall_char,
-  marks_of,
+  Mark, has_text, has_unclear_plus, is_bare_border, is_set_in_border, is_wall_char, marks_of,
 }
 import ./mistake { Mistake }
 
@@ -79,14 +78,15 @@ pub fn Row.check_corners(self) {
   if has_unclear_plus(@marks) { fail unclear_plus(@line) }
 }
 
-// Whether a line that begins with this character belongs to a drawing.
-pub fn starts_row(first: Char) -> Bool { first is '|' | '+' | '-' | '=' or is_box_drawing(first) }
-
 pub type Shape = text | blank_cells | border
 
 pub fn Row.shape(self) -> Shape {
   if not @spans.is_empty() { return :text }
-  if @marks.split_where(mark => mark is :upright).any(has_border) { :border } else { :blank_cells }
+  if @marks.split_where(mark => mark is :upright).any(is_bare_border) {
+    :border
+  } else {
+    :blank_cells
+  }
 }
 
 fn without_border(symbols: [Str], marks: [Mark]) -> [Str] {
