@@ -120,6 +120,7 @@ pub fn is_bare_border(piece: [Mark]) -> Bool {
 }
 
 fn mark_of(symbol: Str) -> Mark {
+  if symbol == " " { return :space }  // Most symbols are, so this is worth a test of its own.
   if symbol == "+" { return :plus }
   if symbol == ":" { return :colon }
   if symbol.chars.all(char => char.is_space()) { return :space }

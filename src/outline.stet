@@ -18,7 +18,7 @@ pub fn Outline.new() -> Outline { Outline { rows: [], next: :machines } }
 
 // These checks don't wait for `finish`, so that their mistakes come ahead of any on a later line.
 pub fn Outline.add_row(edit self, take row: Row) {
-  if row.shape() is :text {
+  if row.has_text() {
     match @next {
       :machines | :disks => row.check_corners()
       :blocks => {}
@@ -42,13 +42,13 @@ pub fn Outline.add_break(edit self) {
 // Makes the checks that need the whole drawing, and returns its rows with text.
 pub fn Outline.finish(take self) -> List<Row> {
   var rows = take @rows
-  with_text = List.filled_by(rows.size, at => at).filter(at => rows[at].shape() is :text)
+  with_text = List.filled_by(rows.size, at => at).filter(at => rows[at].has_text())
   if with_text is [_, disks_at, ..] { check_padding(rows, disks_at) }
   if with_text is [_, disks_at, blocks_at, ..] {
     check_lower_boxes(rows[disks_at], rows[blocks_at..])
   }
 
-  rows.retain(row => row.shape() is :text)
+  rows.retain(row => row.has_text())
   rows
 }
 
@@ -57,7 +57,7 @@ pub fn Outline.finish(take self) -> List<Row> {
 fn check_padding(rows: [Row], disks_at: Int) {
   blank = rows[..disks_at].first_where(row => row.shape() is :blank_cells) else return
   boxes = rows.split_where(row => row.shape() is :border).filter(box => not box.is_empty())
-  if not boxes.first_items(2).all(box => box.count(row => row.shape() is :text) == 1) {
+  if not boxes.first_items(2).all(box => box.count(row => row.has_text()) == 1) {
     fail Mistake(blank.line, "fill in the names here, or remove this row of blank cells")
   }
 }
@@ -72,7 +72,8 @@ fn check_lower_boxes(disk_names: Row, block_rows: [Row]) {
     )
   })
 
-  if disks.filter_map(disk => find_lower_machine(block_rows[1..], disk)).min() is some(line) {
+  columns = columns_of(block_rows[1..], disks)
+  if columns.filter_map(column => find_lower_machine(column)).min() is some(line) {
     fail Mistake(line, "this box could be another machine, and machines go side by side")
   }
 }
@@ -81,8 +82,7 @@ fn check_lower_boxes(disk_names: Row, block_rows: [Row]) {
 type Feature = edge | blank_cell | label(Int)
 
 // Returns the line of the first label in the column's first new box that has enough of them.
-fn find_lower_machine(rows: [Row], disk: Span) -> Int? {
-  column = features_of(rows, disk)
+fn find_lower_machine(column: [Feature]) -> Int? {
   for box in new_boxes(column) {
     lines = box.filter_map(feature => if feature is :label(line) { some(line) } else { none })
     if lines.size >= fewest_labels { return lines[0] }
@@ -93,49 +93,54 @@ fn find_lower_machine(rows: [Row], disk: Span) -> Int? {
 
 // Two edges with no cell between them start a new box, which lasts until the next such pair.
 fn new_boxes(column: [Feature]) -> List<[Feature]> {
-  starts =
-    List.filled_by(column.size, at => at).filter(at => column[at..].starts_with([:edge, :edge]))
+  var starts = List<Int>()
+  for at in 1..column.size {
+    if column[at - 1] is :edge and column[at] is :edge { starts.push(at) }
+  }
+
   List.filled_by(starts.size, at => column[starts[at]..starts.get(at + 1) else column.size])
 }
 
-// Goes down the disk's column. A label that's set in a border, as in +--mac--+, is an edge and then
-// a label.
-fn features_of(rows: [Row], disk: Span) -> List<Feature> {
-  var column = List<Feature>()
+// Returns each disk's features, from the top down. Going row by row is much faster than going disk
+// by disk.
+fn columns_of(rows: [Row], disks: [Span]) -> List<List<Feature>> {
+  var columns = List.filled(disks.size, List<Feature>())
   for row in rows {
-    marks = List.filled_by<Mark>(disk.right - disk.left + 1, at => {
-      row.marks.get(disk.left + at) else :space  // The line may end before the column does.
-    })
-
-    has_label = row.has_text_between(disk.left, disk.right)
-    if is_edge(marks, has_label) { column.push(:edge) }
-    if has_label {
-      column.push(:label(row.line))
-    } else if is_blank_cell(marks) {
-      column.push(:blank_cell)
-    }
+    for at, disk in disks { add_features(edit columns[at], row, disk) }
   }
 
-  column
+  columns
 }
 
-// The marks go from one of the column's walls to the other. A border with an upright wall at its
+// A label that's set in a border, as in +--mac--+, is an edge and then a label.
+fn add_features(edit column: List<Feature>, row: Row, disk: Span) {
+  strip = row.screen.strip(disk.left, disk.right)
+  has_label = row.has_text_between(disk.left, disk.right)
+  if is_edge(strip, has_label) { column.push(:edge) }
+  if has_label {
+    column.push(:label(row.line))
+  } else if is_blank_cell(strip) {
+    column.push(:blank_cell)
+  }
+}
+
+// The strip goes from one of the column's walls to the other. A border with an upright wall at its
 // side, as in |---|, only divides a box. An edge may have text set in it, as in +--mac--+, and may
 // lack corners.
-fn is_edge(marks: [Mark], has_label: Bool) -> Bool {
-  inside = marks[1..marks.size - 1]
-  if marks[0] is :upright or marks[marks.size - 1] is :upright { return false }
+fn is_edge(strip: [Mark], has_label: Bool) -> Bool {
+  inside = strip[1..strip.size - 1]
+  if strip[0] is :upright or strip[strip.size - 1] is :upright { return false }
   if has_label { return is_set_in_border(inside) }
 
   is_bare_border(inside)
-    and [marks.first_items(2), marks.last_items(2)].all(end => end.any(mark => mark is not :space))
+    and [strip.first_items(2), strip.last_items(2)].all(end => end.any(mark => mark is not :space))
 }
 
 // Whether there are walls at both sides, and no wall, text or border between them.
-fn is_blank_cell(marks: [Mark]) -> Bool {
-  inside = marks[1..marks.size - 1]
-  marks[0].is_wall
-    and marks[marks.size - 1].is_wall
+fn is_blank_cell(strip: [Mark]) -> Bool {
+  inside = strip[1..strip.size - 1]
+  strip[0].is_wall
+    and strip[strip.size - 1].is_wall
     and not inside.any(mark => mark.is_wall or mark.is_text)
     and not is_bare_border(inside)
 }

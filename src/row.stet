@@ -4,16 +4,18 @@ import ./mark {
   Mark, has_text, has_unclear_plus, is_bare_border, is_set_in_border, is_wall_char, marks_of,
 }
 import ./mistake { Mistake }
+import ./screen { Screen }
 
-// The text between two walls. Walls are placed by screen column, so that what lines up for the
-// person drawing lines up here too. `name` is the text without any border that it's set in.
+// The text between two walls, and their screen columns. `name` is the text without any border that
+// it's set in.
 pub data Span { left: Int, right: Int, text: Text, name: Text }
 
-// Spans that are blank or only hold a border are left out. There's a mark for each screen column.
+// Spans that are blank or only hold a border are left out. There's a mark for each visible symbol.
 pub type Row {
   pub readonly line: Int,
   pub readonly spans: List<Span>,
-  pub readonly marks: List<Mark>,
+  pub readonly screen: Screen,
+  marks: List<Mark>,
 }
   claim are_side_by_side(@spans)
   claim every span in @spans {
@@ -27,46 +29,78 @@ pub spec fn are_side_by_side(spans: [Span]) -> Bool {
   }
 }
 
+// Some or all of a line. A symbol is one character as a person sees it, and each has a mark.
+data Piece { symbols: [Str], marks: [Mark] }
+
 pub fn Row.parse(line: Int, text: Str) -> Row {
   if text.trim_end().has('\t') {
     fail Mistake(line, "use spaces in the drawing, since a tab has no fixed width")
   }
 
-  symbols = unicode.graphemes(text).list()
+  symbols = symbols_in(text)
   marks = marks_of(symbols)
-  var spans = List<Span>(), columns = List<Mark>(), start: Size = 0
-  var last_wall: Int? = none
-  for at, mark in marks {
-    invariant if last_wall is some(wall) {
-      wall < columns.size and every span in spans { span.right <= wall }
+  widths = symbols.map(width_of)
+  screen = Screen.of(marks, widths)
+  spans = read_spans(line, Piece { symbols, marks }, screen.walls())
+  Row { line, spans, screen, marks: visible_marks(marks, widths) }
+}
+
+fn symbols_in(text: Str) -> List<Str> {
+  var symbols = List<Str>()
+  symbols.reserve(text.size)  // Growing the list as it goes would slow down every row.
+  for symbol in unicode.graphemes(text) { symbols.push(symbol) }
+  symbols
+}
+
+// Most symbols are ASCII, and needn't be looked up.
+fn width_of(symbol: Str) -> Size {
+  if symbol.size == 1 { 1 } else { unicode.display_width(symbol) }
+}
+
+// `walls` has the screen column of each wall in the line.
+fn read_spans(line: Int, whole: Piece, walls: [Int]) -> List<Span> {
+  var spans = List<Span>()
+  for at, piece in cut_at_walls(whole) {
+    if not has_text(piece.marks) { continue }
+    if at == 0 or at == walls.size { fail outside_walls(line, piece, whole) }
+
+    text = text_of_span(line, piece.symbols)
+    name = if is_set_in_border(piece.marks) {
+      text_of_span(line, without_border(piece))
     } else {
-      spans.is_empty()
+      copy text
     }
 
-    if mark.is_wall {
-      if has_text(marks[start..at]) {
-        content = symbols[start..at].join("")
-        left = last_wall else fail outside_walls(line, content, marks)
-        name = without_border(symbols[start..at], marks[start..at]).join("")
-        spans.push(Span {
-          left,
-          right: columns.size,
-          text: text_of_span(line, content),
-          name: text_of_span(line, name),
-        })
-      }
-
-      last_wall = columns.size
-      start = at + 1
-      columns.push(mark)
-    } else {
-      columns.grow_by(unicode.display_width(symbols[at]), mark)
-    }
+    spans.push(Span { left: walls[at - 1], right: walls[at], text, name })
   }
 
-  if has_text(marks[start..]) { fail outside_walls(line, symbols[start..].join(""), marks) }
-  Row { line, spans, marks: columns }
+  spans
 }
+
+// Returns the piece before each wall, and then the one after the last.
+fn cut_at_walls(whole: Piece) -> List<Piece> {
+  var pieces = List<Piece>(), start: Size = 0
+  for marks in whole.marks.split_where(mark => mark.is_wall) {
+    pieces.push(Piece { symbols: whole.symbols[start..start + marks.size], marks })
+    start += marks.size + 1
+  }
+
+  pieces
+}
+
+// A row's form is judged by what can be seen of it.
+fn visible_marks(marks: [Mark], widths: [Size]) -> List<Mark> {
+  if widths.all(width => width > 0) { return marks }
+
+  var visible = List<Mark>()
+  for at, mark in marks {
+    if widths[at] > 0 { visible.push(mark) }
+  }
+
+  visible
+}
+
+pub fn Row.has_text(self) -> Bool { not @spans.is_empty() }
 
 // Whether any span reaches in between walls at these screen columns.
 pub fn Row.has_text_between(self, left: Int, right: Int) -> Bool {
@@ -81,7 +115,7 @@ pub fn Row.check_corners(self) {
 pub type Shape = text | blank_cells | border
 
 pub fn Row.shape(self) -> Shape {
-  if not @spans.is_empty() { return :text }
+  if @has_text() { return :text }
   if @marks.split_where(mark => mark is :upright).any(is_bare_border) {
     :border
   } else {
@@ -89,19 +123,18 @@ pub fn Row.shape(self) -> Shape {
   }
 }
 
-fn without_border(symbols: [Str], marks: [Mark]) -> [Str] {
-  if not is_set_in_border(marks) { return symbols }
-
-  first = marks.find_where(mark => mark is not :stroke) else panic("a span has text")
-  last = marks.find_last_where(mark => mark is not :stroke) else panic("a span has text")
-  symbols[first..=last]
+fn without_border(piece: Piece) -> [Str] {
+  first = piece.marks.find_where(mark => mark is not :stroke) else panic("a span has text")
+  last = piece.marks.find_last_where(mark => mark is not :stroke) else panic("a span has text")
+  piece.symbols[first..=last]
 }
 
 // A wall that shares a symbol with another character isn't cut at, though it still looks like one.
-fn text_of_span(line: Int, content: Str) -> Text {
+fn text_of_span(line: Int, symbols: [Str]) -> Text {
   claim if succeeds { not result.chars.any(is_wall_char) }
 
-  text = unicode.trim(content)
+  joined = symbols.join("")
+  text = unicode.trim(joined)
   if text.chars.any(is_wall_char) {
     fail Mistake(
       line,
@@ -113,9 +146,9 @@ fn text_of_span(line: Int, content: Str) -> Text {
 }
 
 // In +-- a+-b --+, text is only left outside because the middle + was taken for a corner.
-fn outside_walls(line: Int, content: Str, marks: [Mark]) -> Mistake {
-  if has_unclear_plus(marks) { return unclear_plus(line) }
-  Mistake(line, "'{unicode.trim(content)}' needs a | on each side")
+fn outside_walls(line: Int, piece: Piece, whole: Piece) -> Mistake {
+  if has_unclear_plus(whole.marks) { return unclear_plus(line) }
+  Mistake(line, "'{unicode.trim(piece.symbols.join(""))}' needs a | on each side")
 }
 
 fn unclear_plus(line: Int) -> Mistake {
