@@ -13,17 +13,17 @@ pub spec fn lines_up(rows: [Row]) -> Bool {
     and every row in rows[2..] { are_in_columns(rows[1], row) }
 }
 
-pub spec fn are_under_headings(headings: Row, columns: Row) -> Bool {
-  every column in columns.spans {
+pub spec fn are_under_headings(headings: Row, disk_names: Row) -> Bool {
+  every column in disk_names.spans {
     any heading in headings.spans {
       heading.left <= column.left and column.right <= heading.right
     }
   }
 }
 
-pub spec fn are_in_columns(columns: Row, row: Row) -> Bool {
+pub spec fn are_in_columns(disk_names: Row, row: Row) -> Bool {
   every block in row.spans {
-    any column in columns.spans { column.left == block.left and column.right == block.right }
+    any column in disk_names.spans { column.left == block.left and column.right == block.right }
   }
 }
 
@@ -35,8 +35,8 @@ pub spec fn is_drawn_as(rows: [Row], disks: [Disk], cells: [Cell]) -> Bool {
 }
 
 // This asks about every heading that a column touches, so it's false if there's any doubt.
-pub spec fn are_disks_of(headings: Row, columns: Row, disks: [Disk]) -> Bool {
-  disks.size == columns.spans.size and every at, column in columns.spans {
+pub spec fn are_disks_of(headings: Row, disk_names: Row, disks: [Disk]) -> Bool {
+  disks.size == disk_names.spans.size and every at, column in disk_names.spans {
     disks[at].name == column.name and every heading in headings.spans {
       if touches(heading, column) { disks[at].machine == heading.name }
     }
@@ -44,9 +44,9 @@ pub spec fn are_disks_of(headings: Row, columns: Row, disks: [Disk]) -> Bool {
 }
 
 // Likewise, this asks about every column that a block touches.
-pub spec fn are_cells_of(columns: Row, disks: [Disk], blocks: [Span], cells: [Cell]) -> Bool {
+pub spec fn are_cells_of(disk_names: Row, disks: [Disk], blocks: [Span], cells: [Cell]) -> Bool {
   cells.size == blocks.size and every at, block in blocks {
-    cells[at].label == block.text and every disk, column in columns.spans {
+    cells[at].label == block.text and every disk, column in disk_names.spans {
       if touches(column, block) { disks.get(disk) == cells[at].disk }
     }
   }
@@ -82,34 +82,23 @@ pub fn Drawing.parse(rows: [Row]) -> Drawing {
       }
   }
 
-  [headings, columns, _, ..] = rows else fail Mistake(
+  [headings, disk_names, _, ..] = rows else fail Mistake(
     none,
     "expected a drawing with a row of machines, a row of disks and then blocks",
   )
 
-  disks = read_disks(headings, columns)
-  check_names(headings, columns, disks)
-  Drawing { cells: rows[2..].flat_map(row => read_cells(columns, disks, row)), disks }
+  disks = read_disks(headings, disk_names)
+  check_names(headings, disk_names, disks)
+  Drawing { cells: rows[2..].flat_map(row => read_cells(disk_names, disks, row)), disks }
 }
 
-fn read_disks(headings: Row, columns: Row) -> List<Disk> {
-  claim succeeds == are_under_headings(headings, columns)
-  claim if succeeds { are_disks_of(headings, columns, result) }
+fn read_disks(headings: Row, disk_names: Row) -> List<Disk> {
+  claim succeeds == are_under_headings(headings, disk_names)
+  claim if succeeds { are_disks_of(headings, disk_names, result) }
 
-  // Each disk belongs to the machine whose heading spans its whole column.
-  claim if succeeds {
-    every at, column in columns.spans {
-      result[at].name == column.name and any heading in headings.spans {
-        heading.name == result[at].machine
-          and heading.left <= column.left
-          and column.right <= heading.right
-      }
-    }
-  }
-
-  columns.spans.map(column => {
+  disk_names.spans.map(column => {
     heading = headings.spans.first_where(span => covers(span, column)) else fail Mistake(
-      columns.line,
+      disk_names.line,
       "disk '{column.name}' isn't wholly under one machine's heading",
     )
     Disk { machine: heading.name, name: column.name }
@@ -121,7 +110,7 @@ fn covers(heading: Span, column: Span) -> Bool {
 }
 
 // Machines and disks are told apart by name, so two with the same name would fail as one.
-fn check_names(headings: Row, columns: Row, disks: [Disk]) {
+fn check_names(headings: Row, disk_names: Row, disks: [Disk]) {
   claim succeeds == has_clear_names(headings, disks)
 
   var machines = Set<Text>(), full_names = Set<Text>()
@@ -137,9 +126,9 @@ fn check_names(headings: Row, columns: Row, disks: [Disk]) {
   }
 
   for disk in disks {
-    if not is_name(disk.name) { fail not_a_name(columns.line, disk.name) }
+    if not is_name(disk.name) { fail not_a_name(disk_names.line, disk.name) }
     if not full_names.add(disk.full_name()) {
-      fail Mistake(columns.line, "two disks are called '{disk.full_name()}'")
+      fail Mistake(disk_names.line, "two disks are called '{disk.full_name()}'")
     }
   }
 }
@@ -151,28 +140,17 @@ fn not_a_name(line: Int, text: Str) -> Mistake {
   )
 }
 
-fn read_cells(columns: Row, disks: [Disk], row: Row) -> List<Cell> {
-  require disks.size == columns.spans.size
-  claim succeeds == (are_in_columns(columns, row) and row.spans.all(block => is_label(block.text)))
-  claim if succeeds { are_cells_of(columns, disks, row.spans, result) }
-
-  // Each block is on the disk whose walls it shares.
-  claim if succeeds {
-    every at, block in row.spans {
-      result[at].label == block.text and any disk, column in columns.spans {
-        result[at].disk == disks[disk] and column.left == block.left and column.right == block.right
-      }
-    }
-  }
+fn read_cells(disk_names: Row, disks: [Disk], row: Row) -> List<Cell> {
+  require disks.size == disk_names.spans.size
+  claim succeeds
+    == (are_in_columns(disk_names, row) and row.spans.all(block => is_label(block.text)))
+  claim if succeeds { are_cells_of(disk_names, disks, row.spans, result) }
 
   row.spans.map(block => {
-    disk = columns.spans.find_where(
-      column => column.left == block.left and column.right == block.right
+    disk = disk_names.spans.find_where(column => block.shares_walls_with(column)) else fail Mistake(
+      row.line,
+      "the walls around '{block.text}' don't line up with a named disk's",
     )
-      else fail Mistake(
-        row.line,
-        "the walls around '{block.text}' don't line up with a named disk's",
-      )
     if not is_label(block.text) {
       fail Mistake(
         row.line,

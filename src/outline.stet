@@ -67,9 +67,7 @@ fn check_padding(rows: [Row], disks_at: Int) {
 fn check_lower_boxes(disk_names: Row, block_rows: [Row]) {
   // If no block lines up with a disk, any that touch it are refused for that, which says more.
   disks = disk_names.spans.filter(disk => {
-    block_rows.any(
-      row => row.spans.any(span => span.left == disk.left and span.right == disk.right)
-    )
+    block_rows.any(row => row.spans.any(block => block.shares_walls_with(disk)))
   })
 
   columns = columns_of(block_rows[1..], disks)

@@ -10,6 +10,10 @@ import ./screen { Screen }
 // it's set in.
 pub data Span { left: Int, right: Int, text: Text, name: Text }
 
+pub fn Span.shares_walls_with(self, other: Span) -> Bool {
+  @left == other.left and @right == other.right
+}
+
 // Spans that are blank or only hold a border are left out. There's a mark for each visible symbol.
 pub type Row {
   pub readonly line: Int,
