@@ -1,11 +1,11 @@
-// Works out what can be restored after a failure, and in what order. Cells and groups are named by
-// their positions in the layout.
+// Works out what can be restored after a failure, and in what order. A cell is named by its
+// position in the layout, and `group_at` is a group's position.
 import ./failure { Failure }
 import ./layout { Group, Label, Layout }
 
 part rebuild/terms, rebuild/theorems, proofs/rebuild
 
-pub type Method = duplicate | solve(group: Size) | recompute(group: Size)
+pub type Method = duplicate | solve(group_at: Size) | recompute(group_at: Size)
 
 // Writes the lost cells in `targets` to their replacement disks, by reading the cells in `sources`.
 pub data Step { targets: List<Size>, method: Method, sources: List<Size> }
@@ -117,15 +117,15 @@ fn find_step(layout: Layout, readable: [Bool], target: Size) -> Step? {
     return Step { targets: [target], method: :duplicate, sources: [source] }
   }
 
-  for at, group in layout.groups_with(label) {
+  for at, group_at in layout.groups_with(label) {
     invariant every tried in layout.groups_with(label)[..at] {
       is_stuck(layout, readable, tried, label)
     }
 
-    step = if layout.groups[group].parities.has(label) {
-      recompute(layout, readable, group, target)
+    step = if layout.groups[group_at].parities.has(label) {
+      recompute(layout, readable, group_at, target)
     } else {
-      solve(layout, readable, group, target)
+      solve(layout, readable, group_at, target)
     }
 
     if step is not none { return step }
@@ -135,39 +135,41 @@ fn find_step(layout: Layout, readable: [Bool], target: Size) -> Step? {
 }
 
 // Makes one parity block from its group's members, if they can all be read.
-fn recompute(layout: Layout, readable: [Bool], group: Size, target: Size) -> Step? {
-  proved require is_missing(layout, readable, target) and group < layout.groups.size
-  proved require layout.groups[group].parities.has(layout.cells[target].label)
+fn recompute(layout: Layout, readable: [Bool], group_at: Size, target: Size) -> Step? {
+  proved require is_missing(layout, readable, target) and group_at < layout.groups.size
+  proved require layout.groups[group_at].parities.has(layout.cells[target].label)
   claim if result is some(step) {
     restores(layout, readable, step, target)
   } else {
-    any member in layout.groups[group].members { not has_readable_copy(layout, readable, member) }
+    any member in layout.groups[group_at].members {
+      not has_readable_copy(layout, readable, member)
+    }
   }
 
-  members = layout.groups[group].members
+  members = layout.groups[group_at].members
   var sources = List<Size>()
   for member in members { sources.push(try readable_copy(layout, readable, member)) }
 
-  Step { targets: [target], method: :recompute(group), sources }
+  Step { targets: [target], method: :recompute(group_at), sources }
 }
 
 // Restores all of a group's missing members, if there's a readable parity block for each. One of
 // them goes to the cell whose turn it is, and each other to its first place in the drawing.
-fn solve(layout: Layout, readable: [Bool], group: Size, turn: Size) -> Step? {
-  proved require is_missing(layout, readable, turn) and group < layout.groups.size
-  proved require layout.groups[group].members.has(layout.cells[turn].label)
+fn solve(layout: Layout, readable: [Bool], group_at: Size, turn: Size) -> Step? {
+  proved require is_missing(layout, readable, turn) and group_at < layout.groups.size
+  proved require layout.groups[group_at].members.has(layout.cells[turn].label)
   claim if result is some(step) {
     restores(layout, readable, step, turn)
   } else {
-    lacks_parity(layout, readable, layout.groups[group])
+    lacks_parity(layout, readable, layout.groups[group_at])
   }
 
-  Group { parities, members } = layout.groups[group]
+  Group { parities, members } = layout.groups[group_at]
   parity_cells = readable_copies(layout, readable, parities)
   var targets = List<Size>(), sources = List<Size>()
   for at, member in members {
-    invariant hold_exactly(layout, sources, present(layout, readable, members[..at]))
-    invariant hold_exactly(layout, targets, absent(layout, readable, members[..at]))
+    invariant cells_match_in_order(layout, sources, present(layout, readable, members[..at]))
+    invariant cells_match_in_order(layout, targets, absent(layout, readable, members[..at]))
     invariant are_readable(readable, sources) and targets.size <= parity_cells.size
     invariant if members[..at].has(layout.cells[turn].label) { targets.has(turn) }
 
@@ -184,15 +186,15 @@ fn solve(layout: Layout, readable: [Bool], group: Size, turn: Size) -> Step? {
 
   spec member_cells = sources
   sources.extend(parity_cells[..targets.size])
-  step = Step { targets, method: :solve(group), sources }
-  proof solving_works(layout, readable, group, step, member_cells, parity_cells)
+  step = Step { targets, method: :solve(group_at), sources }
+  proof solving_works(layout, readable, group_at, step, member_cells, parity_cells)
   step
 }
 
 // Returns a readable cell for each of the blocks that has one.
 fn readable_copies(layout: Layout, readable: [Bool], labels: [Label]) -> List<Size> {
   proved require readable.size == layout.cells.size
-  claim hold_exactly(layout, result, present(layout, readable, labels))
+  claim cells_match_in_order(layout, result, present(layout, readable, labels))
   claim are_readable(readable, result)
 
   labels.filter_map(label => readable_copy(layout, readable, label))

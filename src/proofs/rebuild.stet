@@ -118,7 +118,7 @@ proof fn enough_sources_determine_targets(layout: Layout, differing: Set<Label>,
   require every group in layout.groups { is_none_or_beyond_parity(group, differing) }
   require has_enough_sources(layout, step)
   require every label: Label {
-    if holds_label(layout, step.sources, label) { not differing.has(label) }
+    if any_cell_holds(layout, step.sources, label) { not differing.has(label) }
   }
 
   claim every target in step.targets { not differing.has(layout.cells[target].label) }
@@ -169,9 +169,21 @@ proof fn solving_works(
   parity_cells: [Size],
 ) {
   require readable.size == layout.cells.size, at < layout.groups.size, step.method == :solve(at)
-  require hold_exactly(layout, step.targets, absent(layout, readable, layout.groups[at].members))
-  require hold_exactly(layout, member_cells, present(layout, readable, layout.groups[at].members))
-  require hold_exactly(layout, parity_cells, present(layout, readable, layout.groups[at].parities))
+  require cells_match_in_order(
+    layout,
+    step.targets,
+    absent(layout, readable, layout.groups[at].members),
+  )
+  require cells_match_in_order(
+    layout,
+    member_cells,
+    present(layout, readable, layout.groups[at].members),
+  )
+  require cells_match_in_order(
+    layout,
+    parity_cells,
+    present(layout, readable, layout.groups[at].parities),
+  )
   require step.targets.size <= parity_cells.size
   require step.sources == member_cells + parity_cells[..step.targets.size]
   claim has_enough_sources(layout, step) and has_exact_sources(layout, step)
@@ -181,24 +193,24 @@ proof fn solving_works(
   spec used = present(layout, readable, group.parities)[..step.targets.size]
   spec kept = present(layout, readable, group.members)
   prove group.has_no_repeats()
-  holds_just(layout, step.sources, kept + used)
+  matching_cells_hold_same_blocks(layout, step.sources, kept + used)
   filter_same(
     group.members,
-    member => not holds_label(layout, step.targets, member),
+    member => not any_cell_holds(layout, step.targets, member),
     member => has_readable_copy(layout, readable, member),
   )
   count_same(
     group.parities,
-    parity => holds_label(layout, step.sources, parity),
+    parity => any_cell_holds(layout, step.sources, parity),
     parity => used.has(parity),
   )
   count_of_subset(group.parities, used)
   prove solves_exactly(layout, group, step)
 }
 
-proof fn holds_just(layout: Layout, cells: [Size], labels: [Label]) {
-  require hold_exactly(layout, cells, labels)
-  claim every label: Label { holds_label(layout, cells, label) == labels.has(label) }
+proof fn matching_cells_hold_same_blocks(layout: Layout, cells: [Size], labels: [Label]) {
+  require cells_match_in_order(layout, cells, labels)
+  claim every label: Label { any_cell_holds(layout, cells, label) == labels.has(label) }
 }
 
 proof fn count_of_subset(whole: [Label], subset: [Label]) {
@@ -244,7 +256,7 @@ proof fn exact_sources_give_target(layout: Layout, ones: Set<Label>, step: Step)
 }
 
 proof fn xor_goes_by_label(layout: Layout, ones: Set<Label>, cells: [Size], labels: [Label]) {
-  require hold_exactly(layout, cells, labels)
+  require cells_match_in_order(layout, cells, labels)
   claim xor_of_cells(layout, ones, cells) == xor_of_blocks(ones, labels)
 }
 

@@ -12,32 +12,33 @@ pub spec fn is_readable(layout: Layout, failure: Failure, done: [Step], cell: In
 pub spec fn has_enough_sources(layout: Layout, step: Step) -> Bool {
   match step.method {
     :duplicate => every target in step.targets {
-      target < layout.cells.size and holds_label(layout, step.sources, layout.cells[target].label)
+      target < layout.cells.size
+        and any_cell_holds(layout, step.sources, layout.cells[target].label)
     }
     :solve(at) => layout.groups.get(at) is some(group)
-      and hold_only(layout, step.targets, group.members)
+      and every_cell_holds_one_of(layout, step.targets, group.members)
       and (every member in group.members {
-        holds_label(layout, step.sources, member) or holds_label(layout, step.targets, member)
+        any_cell_holds(layout, step.sources, member) or any_cell_holds(layout, step.targets, member)
       })
       and step.targets.size <= count_held(layout, step.sources, group.parities)
     :recompute(at) => layout.groups.get(at) is some(group)
-      and hold_only(layout, step.targets, group.parities)
-      and every member in group.members { holds_label(layout, step.sources, member) }
+      and every_cell_holds_one_of(layout, step.targets, group.parities)
+      and every member in group.members { any_cell_holds(layout, step.sources, member) }
   }
 }
 
 // How many of the blocks are in the cells. Copies count as one.
 pub spec fn count_held(layout: Layout, cells: [Size], labels: [Label]) -> Int {
-  labels.count(label => holds_label(layout, cells, label))
+  labels.count(label => any_cell_holds(layout, cells, label))
 }
 
-pub spec fn hold_only(layout: Layout, cells: [Size], labels: [Label]) -> Bool {
+pub spec fn every_cell_holds_one_of(layout: Layout, cells: [Size], labels: [Label]) -> Bool {
   every cell in cells {
     cell < layout.cells.size and labels.has(layout.cells[cell].label)
   }
 }
 
-pub spec fn holds_label(layout: Layout, cells: [Size], label: Label) -> Bool {
+pub spec fn any_cell_holds(layout: Layout, cells: [Size], label: Label) -> Bool {
   any cell in cells {
     cell < layout.cells.size and layout.cells[cell].label == label
   }
@@ -49,28 +50,28 @@ pub spec fn has_exact_sources(layout: Layout, step: Step) -> Bool {
   match step.method {
     :duplicate => step.targets is [target]
       and target < layout.cells.size
-      and hold_exactly(layout, step.sources, [layout.cells[target].label])
+      and cells_match_in_order(layout, step.sources, [layout.cells[target].label])
     :solve(at) => layout.groups.get(at) is some(group) and solves_exactly(layout, group, step)
     :recompute(at) => layout.groups.get(at) is some(group)
       and step.targets.size == 1
-      and hold_only(layout, step.targets, group.parities)
-      and hold_exactly(layout, step.sources, group.members)
+      and every_cell_holds_one_of(layout, step.targets, group.parities)
+      and cells_match_in_order(layout, step.sources, group.members)
   }
 }
 
 // Whether the step restores some members, and reads each of the others, and then exactly one parity
 // block for each target. The members are in the line's order, and no block comes twice.
 pub spec fn solves_exactly(layout: Layout, group: Group, step: Step) -> Bool {
-  solved = group.members.filter(member => holds_label(layout, step.targets, member))
-  kept = group.members.filter(member => not holds_label(layout, step.targets, member))
-  hold_exactly(layout, step.targets, solved)
+  solved = group.members.filter(member => any_cell_holds(layout, step.targets, member))
+  kept = group.members.filter(member => not any_cell_holds(layout, step.targets, member))
+  cells_match_in_order(layout, step.targets, solved)
     and step.sources.size == kept.size + solved.size
-    and hold_exactly(layout, step.sources[..kept.size], kept)
-    and hold_only(layout, step.sources[kept.size..], group.parities)
+    and cells_match_in_order(layout, step.sources[..kept.size], kept)
+    and every_cell_holds_one_of(layout, step.sources[kept.size..], group.parities)
     and count_held(layout, step.sources, group.parities) == solved.size
 }
 
-pub spec fn hold_exactly(layout: Layout, cells: [Size], labels: [Label]) -> Bool {
+pub spec fn cells_match_in_order(layout: Layout, cells: [Size], labels: [Label]) -> Bool {
   cells.size == labels.size and every at, cell in cells {
     cell < layout.cells.size and layout.cells[cell].label == labels[at]
   }

@@ -11,18 +11,18 @@ pub proof fn no_order_saves_more(layout: Layout, failure: Failure, other: [Step]
 
 // Once a step has used a group, all of that group's members are known. So its parity can't go on to
 // restore more unknowns in a later step. If it has just one parity block, that's known too.
-pub proof fn parity_restores_one_unknown(
+pub proof fn used_group_has_no_unknowns_left(
   layout: Layout,
   failure: Failure,
   steps: [Step],
-  group: Size,
+  group_at: Size,
   first: Size,
   later: Size,
 ) {
   require is_valid_order(layout, failure, steps), first < later < steps.size
-  require steps[first].method == :solve(group) or steps[first].method == :recompute(group)
-  require steps[later].method == :solve(group)
-    or (steps[later].method == :recompute(group) and layout.groups[group].parities.size == 1)
+  require steps[first].method == :solve(group_at) or steps[first].method == :recompute(group_at)
+  require steps[later].method == :solve(group_at)
+    or (steps[later].method == :recompute(group_at) and layout.groups[group_at].parities.size == 1)
   claim every target in steps[later].targets {
     is_known(layout, failure, steps[..later], layout.cells[target].label)
   }
@@ -32,7 +32,7 @@ pub proof fn parity_restores_one_unknown(
   prove can_follow(layout, failure, steps[..first], used)
   prove has_enough_sources(layout, steps[later])
   prove every label: Label {
-    if holds_label(layout, used.sources, label) or holds_label(layout, used.targets, label) {
+    if any_cell_holds(layout, used.sources, label) or any_cell_holds(layout, used.targets, label) {
       is_known(layout, failure, steps[..later], label)
     }
   }
@@ -49,7 +49,7 @@ pub proof fn sources_determine_targets(
 ) {
   require every group in layout.groups { is_none_or_beyond_parity(group, differing) }
   require recover(layout, failure).steps.has(step)
-  require every label in differing { not holds_label(layout, step.sources, label) }
+  require every label in differing { not any_cell_holds(layout, step.sources, label) }
   claim every target in step.targets { not differing.has(layout.cells[target].label) }
 
   enough_sources_determine_targets(layout, differing, step)
@@ -58,7 +58,7 @@ pub proof fn sources_determine_targets(
 // Whatever the blocks hold, the XOR of a step's sources is what its target held, unless it uses a
 // group with several parity blocks. XOR works on each bit alone, so this takes any one bit of every
 // block, and `ones` has the blocks in which it's set.
-pub proof fn steps_rebuild_the_right_contents(
+pub proof fn xor_steps_rebuild_the_right_contents(
   layout: Layout,
   failure: Failure,
   ones: Set<Label>,
