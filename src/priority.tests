@@ -1,16 +1,9 @@
 import ./rebuild { recover }
-import ./samples { layout_of }
+import ./samples { layout_of, steps_text }
 
-// Writes each step for the machine "dead" as its targets and its sources, as in "A<B+P".
+// Returns the steps for the loss of the machine "dead".
 fn order_for(wanted: [Label], layout: Layout) -> Text {
-  steps = put_first(layout, Set.of(wanted), recover(layout, :machine("dead")).steps)
-  steps
-    .map(step => "{labels(layout, step.targets, ",")}<{labels(layout, step.sources, "+")}")
-    .join(" ")
-}
-
-fn labels(layout: Layout, cells: [Size], separator: Str) -> Text {
-  cells.map(cell => layout.cells[cell].label).join(separator)
+  steps_text(layout, put_first(layout, Set.of(wanted), recover(layout, :machine("dead")).steps))
 }
 
 test "the wanted blocks come first, with their extra copies, and each part keeps its order" {

@@ -1,16 +1,9 @@
-import ./samples { disk_named, layout_of }
+import ./samples { disk_named, layout_of, steps_text }
 
-// Writes each step as its targets and its sources, as in "A<B+P", and then the blocks that are
-// lost.
+// Returns the steps, and then the blocks that are lost.
 fn outcome(layout: Layout, failure: Failure = :machine("dead")) -> (Text, Text) {
   recovery = recover(layout, failure)
-  steps = recovery.steps.map(step => {
-    sources = step.sources.map(cell => layout.cells[cell].label).join("+")
-    targets = step.targets.map(cell => layout.cells[cell].label).join(",")
-    "{targets}<{sources}"
-  })
-
-  (steps.join(" "), recovery.lost.keys().join(" "))
+  (steps_text(layout, recovery.steps), recovery.lost.keys().join(" "))
 }
 
 test "a block comes back from its copy, and is lost without one" {

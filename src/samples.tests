@@ -1,5 +1,6 @@
-// Small layouts for tests.
+// Short ways for tests to write layouts and steps.
 import ./layout { Cell, Disk, Group, Layout }
+import ./rebuild { Step }
 
 // A disk is written as "attic:sda A B", with its blocks after its name. A group is written as
 // "P A B", with its parity first, or as "P,Q A B" if it has several parity blocks.
@@ -26,3 +27,14 @@ pub fn disk_named(full_name: Str) -> Disk {
 }
 
 fn words_of(line: Str) -> List<Text> { line.words().map(word => "{word}") }
+
+// Writes each step as its targets and its sources, as in "A<B+P C,D<Q+R".
+pub fn steps_text(layout: Layout, steps: [Step]) -> Text {
+  written = steps.map(step => {
+    targets = step.targets.map(cell => layout.cells[cell].label).join(",")
+    sources = step.sources.map(cell => layout.cells[cell].label).join("+")
+    "{targets}<{sources}"
+  })
+
+  written.join(" ")
+}
