@@ -1,6 +1,6 @@
 import random
-import ./model { random_model }
 import ./plan { Plan }
+import ./random_models { random_model }
 import ./reading { placed, refusal, unclear_corner }
 import ./sketch { Frame, Sketch }
 

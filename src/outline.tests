@@ -1,6 +1,6 @@
 import random
-import ./model { pick, random_model }
 import ./plan { Plan }
+import ./random_models { pick, random_model }
 import ./reading { another_machine, blank_names, placed, refusal, unclear_corner }
 import ./sketch { Sketch }
 

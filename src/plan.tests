@@ -1,6 +1,6 @@
 import random
-import ./model { pick, random_model }
 import ./plain_reader { Reading, read_plainly }
+import ./random_models { pick, random_model }
 import ./reading { refusal }
 import ./sketch { Sketch, random_plan }
 

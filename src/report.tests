@@ -2,7 +2,8 @@
 // spec and NOTES.md. The model gives each block real contents, and carries out the printed steps
 // with XOR and Reed-Solomon.
 import random
-import ./model { Drive, Model, pick }
+import ./model { Drive, Model }
+import ./random_models { pick }
 import ./reed_solomon { decode, encode }
 import ./sketch { random_plan }
 

@@ -1,6 +1,7 @@
 // Writes a model out as a plan's text, in a random mix of the styles that README.md allows.
 import random
-import ./model { Model, pick, random_model, width_of }
+import ./model { Model, width_of }
+import ./random_models { pick, random_model }
 
 // `left` and `right` are the columns of its walls.
 pub data Frame { left: Int, right: Int, text: Text }
