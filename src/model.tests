@@ -51,7 +51,9 @@ fn Action.text(self) -> Text {
   "{@verb} {targets} from {sources}"
 }
 
-pub fn Model.machine_losses(self) -> List<Loss> {
+pub fn Model.losses(self) -> List<Loss> { @machine_losses() + @pair_losses() }
+
+fn Model.machine_losses(self) -> List<Loss> {
   @drives.group_by(drive => drive.machine).map((name, dead) => {
     Loss {
       name,
@@ -61,7 +63,7 @@ pub fn Model.machine_losses(self) -> List<Loss> {
   })
 }
 
-pub fn Model.pair_losses(self) -> List<Loss> {
+fn Model.pair_losses(self) -> List<Loss> {
   var losses = List<Loss>()
   for at, first in @drives {
     for second in @drives[at + 1..] {
@@ -157,7 +159,7 @@ fn Model.verdict_lines(self, title: Str, losses: [Loss]) -> List<Text> {
   lines
 }
 
-pub fn Model.section_lines(self, loss: Loss, first: [Text] = []) -> List<Text> {
+pub fn Model.section_lines(self, loss: Loss, first: [Text]) -> List<Text> {
   var lines: List<Text> = ["", loss.heading]
   lost = @lost_files(loss.dead)
   if lost.is_empty() { lines.push("  No files are lost.") }

@@ -13,10 +13,17 @@ fn unpadded(printed: Str) -> List<Text> {
   })
 }
 
-fn sections_of(plan: Plan, first: Str? = none) -> List<Text> {
+// Without --first, and then with one of the model's files.
+fn choices_of_first(model: Model, seed: u64) -> List<File?> {
+  var rng = random.new(seed)
+  [none, pick(edit rng, model.named_files().map((name, blocks) => File { name, blocks }))]
+}
+
+// As main does, this looks up the file's blocks in the plan by its name.
+fn sections_of(plan: Plan, first: File?) -> List<Text> {
   var wanted = Set<Label>()
-  if first is some(name) {
-    wanted.extend((plan.file_named(name) else panic("it's a file")).blocks)
+  if first is some(file) {
+    wanted.extend((plan.file_named(file.name) else panic("it's a file")).blocks)
   }
 
   var sections = List<Text>()
@@ -24,56 +31,37 @@ fn sections_of(plan: Plan, first: Str? = none) -> List<Text> {
   sections
 }
 
-test "every line of the report matches the model" (seed: u64) {
+test "every line of the report matches the model, with or without a file first" (seed: u64) {
   (model, text) = random_plan(seed)
   plan = Plan.parse(text)
   expect unpadded(summary(plan)) == model.summary_lines()
 
-  losses = model.machine_losses() + model.pair_losses()
-  sections = sections_of(plan)
-  expect sections.size == losses.size
-  for at, loss in losses { expect unpadded(sections[at]) == model.section_lines(loss) }
-}
-
-test "with any file first, every line of each section matches the model" (seed: u64) {
-  (model, text) = random_plan(seed)
-  (name, labels) = model.random_file(seed)
-  sections = sections_of(Plan.parse(text), name)
-  losses = model.machine_losses() + model.pair_losses()
-  expect sections.size == losses.size
-  for at, loss in losses {
-    expect unpadded(sections[at]) == model.section_lines(loss, labels)
+  for first in choices_of_first(model, seed) {
+    sections = sections_of(plan, first)
+    expect sections.size == model.losses().size
+    for at, loss in model.losses() {
+      expect unpadded(sections[at]) == model.section_lines(loss, first?.blocks else [])
+    }
   }
-}
-
-fn Model.random_file(self, seed: u64) -> (Text, List<Text>) {
-  var rng = random.new(seed)
-  pick(edit rng, @named_files().map((name, labels) => (name, labels)))
 }
 
 // This doesn't use the model's own steps, so it would catch a mistake in the rules for them too.
-test "the printed steps put the right contents back, for all that can be restored" (seed: u64) {
-  (model, text) = random_plan(seed)
-  sections = sections_of(Plan.parse(text))
-  for at, loss in model.machine_losses() + model.pair_losses() {
-    known = model.recoverable(loss.dead)
-    restorable = loss.dead.flat_map(drive => {
-      drive.labels().filter(label => known.has(label)).map(label => "{label} on {drive.title()}")
-    })
-
-    expect follow_steps(model, loss.dead, sections[at]).sorted() == restorable.sorted()
-  }
-}
-
-// Nor does this. Carrying out a step fails if it reads a place that isn't back yet.
-test "with any file first, the printed steps still work, and write the same places" (seed: u64) {
+// Carrying out a step fails if it reads a place that isn't back yet.
+test "the printed steps put back all that can be restored, with or without a file first" (
+  seed: u64,
+) {
   (model, text) = random_plan(seed)
   plan = Plan.parse(text)
-  usual = sections_of(plan)
-  reordered = sections_of(plan, model.random_file(seed).0)
-  for at, loss in model.machine_losses() + model.pair_losses() {
-    expect follow_steps(model, loss.dead, reordered[at]).sorted()
-      == follow_steps(model, loss.dead, usual[at]).sorted()
+  for first in choices_of_first(model, seed) {
+    sections = sections_of(plan, first)
+    for at, loss in model.losses() {
+      known = model.recoverable(loss.dead)
+      restorable = loss.dead.flat_map(drive => {
+        drive.labels().filter(label => known.has(label)).map(label => "{label} on {drive.title()}")
+      })
+
+      expect follow_steps(model, loss.dead, sections[at]).sorted() == restorable.sorted()
+    }
   }
 }
 
