@@ -4,7 +4,7 @@ import ./mark {
   Mark, has_text, has_unclear_plus, is_bare_border, is_set_in_border, is_wall_char, marks_of,
 }
 import ./mistake { Mistake }
-import ./screen { Screen }
+import ./screen { Screen, are_left_to_right }
 
 // The text between two walls, and their screen columns. `name` is the text without any border that
 // it's set in.
@@ -63,6 +63,9 @@ fn width_of(symbol: Str) -> Size {
 
 // `walls` has the screen column of each wall in the line.
 fn read_spans(line: Int, whole: Piece, walls: [Int]) -> List<Span> {
+  proved require are_left_to_right(walls)
+  claim if succeeds { are_side_by_side(result) }
+
   var spans = List<Span>()
   for at, piece in cut_at_walls(whole) {
     if not has_text(piece.marks) { continue }

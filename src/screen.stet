@@ -17,8 +17,16 @@ pub fn Screen.of(marks: [Mark], widths: [Size]) -> Screen {
   Screen { by_column }
 }
 
-// Returns the column of each wall, from left to right.
+pub spec fn are_left_to_right(columns: [Int]) -> Bool {
+  every at, column in columns {
+    every earlier in 0..at { columns[earlier] < column }
+  }
+}
+
+// Returns the column of each wall.
 pub fn Screen.walls(self) -> List<Int> {
+  claim are_left_to_right(result)
+
   var walls = List<Int>()
   for column, mark in @by_column {
     if mark.is_wall { walls.push(column) }
