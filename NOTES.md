@@ -63,7 +63,6 @@
   if it's needed.
 
 ### The report and the options
-- A failure is "safe" when it loses no file.
 - Parity lines that have the same members, in any order, get one hint between them. The hints, and
   the blocks in a hint or after "Lost parity", are in the order that they were written.
 - The name after `--first` is checked even with `--summary`, but a mistake in the plan is reported

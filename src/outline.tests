@@ -125,6 +125,14 @@ test "the first blocks may have a box of their own, and so may a second shelf of
   expect placed("|a|\n|1|\n|A|\n+-+\n+-+\n|2|\n|B|") == "A@a:1 2@a:1 B@a:1"
 }
 
+test "between two borders, blank cells need walls of their own" {
+  border = "\n+-+-+-+\n"
+  above = ["|a    |", "|1|2|3|", "|A|B|C|"].join(border) + border
+  below = border + ["|E|F|G|", "|H|I|J|", "|K|L|M|"].join(border)
+  expect refusal(above + "|D| | |" + below) is none
+  expect refusal(above + "|D|   |" + below) == "line 9: {another_machine}"
+}
+
 test "a disk whose wall is out of place isn't said to have a machine under it" {
   expect refusal("|a  |\n|1 |\n+---+\n|A  |\n+---+\n|   |\n+---+\n|B  |\n|C  |\n|D  |")
     == "line 4: the walls around 'A' don't line up with a named disk's"
