@@ -308,7 +308,7 @@ inside it, and no two things that can be called lost share a name.
 The tests draw random plans in many styles. They check that each reads back as it was drawn, and is
 refused once a wall or a name leaves a doubt. After random typos, a plan has to be refused or read
 just as a separate, plain reader has it. Every line of its report is compared with a separate model,
-apart from padding, and the printed steps are carried out with XOR and a real Reed-Solomon code. Both
-are done with `--first` too. A script runs 48 disks of 100 blocks, and 100 groups of 20 members and
-20 parity blocks. Other tests try every short name of letters, pluses and strokes, and random stacks
-of boxes side by side.
+apart from padding, and the printed steps are carried out with XOR and a real Reed-Solomon code.
+Both are done with `--first` too. A script runs 48 disks of 100 blocks, and 100 groups of 20 members
+and 20 parity blocks. Other tests try every short name of letters, pluses and strokes, and random
+stacks of boxes side by side.
